@@ -1,0 +1,19 @@
+// The tables, and the rules that the database itself enforces.
+import server/db
+import server/idempotency_sql
+
+pub type Migrations {}
+
+// At startup the server runs any of these that it hasn't run before. To change a table, add a step
+// at the end, and never edit one that has run.
+pub Migrations is db.Schema {
+  steps = [
+    // Another app has another id, so neither starts on the other's database.
+    db.app_id("2d54d9ebda51d704"),
+    idempotency_sql.create_table,
+    db.step(
+      "create_school",
+      "create table school (id bigserial primary key, name text not null unique)",
+    ),
+  ]
+}
