@@ -5,9 +5,12 @@ import json { Json }
 import keys
 import sql { Row }
 import server/auth
-import server/http { Staff }
+import server/db { Tx }
+import server/http { SignedIn, Staff }
+import server/row
 import server/row_ids
 import server/tables
+import server/verbs
 
 // ## Callers
 
@@ -18,15 +21,64 @@ pub Role is Row
 
 pub type PayOffice = Staff<Text>
 
+// Anyone with an account. Teachers and secretaries have a school, and nobody else does.
+pub check User { pub id: Int, pub role: Role, pub school_id: Int? }
+
+data Identity is Row { id: Int, role: Role, school_id: Int? }
+
+pub User is verbs.Caller<Text> {
+  checks = []
+  fn admit(take by: SignedIn<Text>, _: (), edit tx: Tx) -> User { user_of(edit tx, by) }
+}
+
+fn user_of(edit tx: Tx, caller: SignedIn<Text>) -> User {
+  id = caller.id.to_int() else panic("sign_in only gives out accounts' ids")
+  Identity { role, school_id, .. } = row.required(tx.find<Identity>(Accounts.rows(), id))
+  User { id, role, school_id }
+}
+
+// A migration adds this account, which is in the pay office.
 const admin_id: Str = "1"
 
-// The admin's token is a setting.
+// The admin's token is a setting. Every other is stored, as its hash.
 pub fn sign_in(request: http.SignInRequest, admin_token: keys.Key) -> auth.SignIn<Text> {
   proof = auth.verify_key("ADMIN_TOKEN", request.bearer(), admin_token) catch e {
     return auth.key_unavailable(e)
   }
 
-  auth.by_proof_lookup(proof, _ => :found(copy admin_id, Int(Role.pay_office)))
+  if proof is not none {
+    return auth.by_proof_lookup(proof, _ => :found(copy admin_id, Int(Role.pay_office)))
+  }
+
+  auth.by_hash(request.bearer(), hash => {
+    owner = Accounts.whole().find_by_token<Identity>("token_hash", hash) else return :unknown
+    :found("{owner.id}", Int(owner.role))
+  })
+}
+
+// ## Accounts
+
+pub type Accounts {}
+
+Accounts is tables.Shared {
+  name = "account"
+  fixed = ["role", "school_id"]
+}
+
+pub Accounts is row_ids.Table {
+  Key = Int
+  fn column() -> row_ids.Column { Accounts.whole().ids_in("id") }
+}
+
+pub fn accounts_for_office(_: PayOffice) -> sql.Writable<Accounts, sql.Everyone> { Accounts.rows() }
+
+// Everyone can look up the teachers. A secretary also needs the substitutes' names.
+pub fn visible_accounts(user: User) -> sql.Rows<Accounts> {
+  Accounts.rows().read_only().where(match user.role {
+    :substitute | :teacher => "role = 'teacher' or id = {user.id}"
+    :secretary => "role in ('teacher', 'substitute') or id = {user.id}"
+    :pay_office => "true"
+  })
 }
 
 // ## Schools
@@ -39,4 +91,5 @@ pub Schools is row_ids.Table {
   fn column() -> row_ids.Column { Schools.whole().ids_in("id") }
 }
 
+pub fn schools() -> sql.Rows<Schools> { Schools.rows().read_only() }
 pub fn schools_for_office(_: PayOffice) -> sql.Writable<Schools, sql.Everyone> { Schools.rows() }

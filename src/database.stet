@@ -15,5 +15,19 @@ pub Migrations is db.Schema {
       "create_school",
       "create table school (id bigserial primary key, name text not null unique)",
     ),
+    db.step(
+      "create_account",
+      """
+        create table account (
+          id bigserial primary key,
+          name text not null,
+          role text not null check (role in ('substitute', 'teacher', 'secretary', 'pay_office')),
+          school_id bigint references school,
+          token_hash bytea unique,
+          check ((school_id is not null) = (role in ('teacher', 'secretary'))),
+          unique (id, school_id));
+        insert into account (name, role) values ('admin', 'pay_office')
+        """,
+    ),
   ]
 }

@@ -1,9 +1,11 @@
 // Helpers for the scenes, which run the real server beside an empty database. The clock starts on
 // Monday 2027-03-01.
+import json
 import keys { FakeKeys }
 import server/db { Schema }
 import server/scenarios { TestClient, as_user }
 import server/test_db
+import ./access { Role }
 import ./database
 import ./main
 
@@ -21,3 +23,16 @@ pub fn with_token(name: Str, token: Str) -> TestClient {
 }
 
 pub fn office() -> TestClient { with_token("office", admin_token) }
+
+pub data Person { id: Int, client: TestClient }
+
+pub fn add_school(name: Str) -> Int {
+  office().post("/schools", json.object().put("name", name).finish()).int_at("id")
+}
+
+pub fn add_person(name: Str, role: Role, school_id: Int? = none) -> Person {
+  body = json.object().put("name", name).put("role", role).put("school_id", school_id).finish()
+  id = office().post("/accounts", body).int_at("id")
+  token = office().post("/accounts/{id}/token", "").text_at("token")
+  Person { id, client: with_token(name, token) }
+}
