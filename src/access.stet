@@ -93,3 +93,9 @@ pub Schools is row_ids.Table {
 
 pub fn schools() -> sql.Rows<Schools> { Schools.rows().read_only() }
 pub fn schools_for_office(_: PayOffice) -> sql.Writable<Schools, sql.Everyone> { Schools.rows() }
+
+pub type Holidays {}
+Holidays is tables.Shared { name = "holiday" }
+
+pub fn holidays() -> sql.Rows<Holidays> { Holidays.rows().read_only() }
+pub fn holidays_for_office(_: PayOffice) -> sql.Writable<Holidays, sql.Everyone> { Holidays.rows() }

@@ -29,5 +29,16 @@ pub Migrations is db.Schema {
         insert into account (name, role) values ('admin', 'pay_office')
         """,
     ),
+    db.step(
+      "create_holiday",
+      """
+        create table holiday (
+          id bigserial primary key,
+          school_id bigint references school,
+          first_day date not null,
+          last_day date not null,
+          check (first_day <= last_day))
+        """,
+    ),
   ]
 }

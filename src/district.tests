@@ -3,7 +3,7 @@
 import json
 import keys { FakeKeys }
 import server/db { Schema }
-import server/scenarios { TestClient, as_user }
+import server/scenarios { Reply, TestClient, as_user }
 import server/test_db
 import ./access { Role }
 import ./database
@@ -35,4 +35,9 @@ pub fn add_person(name: Str, role: Role, school_id: Int? = none) -> Person {
   id = office().post("/accounts", body).int_at("id")
   token = office().post("/accounts/{id}/token", "").text_at("token")
   Person { id, client: with_token(name, token) }
+}
+
+pub fn declare_holiday(first_day: Str, last_day: Str, school_id: Int? = none) -> Reply {
+  body = json.object().put("first_day", first_day).put("last_day", last_day)
+  office().post("/holidays", body.put("school_id", school_id).finish())
 }

@@ -10,12 +10,14 @@ import server/db { Db, Tx }
 import server/http
 import ./access { Role }
 import ./database
+import ./holidays
 import ./accounts
 import ./schools
 
 fn add_routes(edit router: http.Router<Text>) {
   schools.add_routes(edit router)
   accounts.add_routes(edit router)
+  holidays.add_routes(edit router)
   router.health("/healthz", () => true)
 }
 

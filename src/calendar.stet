@@ -1,0 +1,55 @@
+// Which days each school is open.
+import time { DayNumber }
+
+// A holiday with no school is the whole district's. It includes both of its ends.
+pub data Holiday { school_id: Int?, first_day: DayNumber, last_day: DayNumber }
+
+pub data Calendar { closed: Set<(Int?, Int)> }
+
+spec fn is_listed(holidays: [Holiday], school_id: Int?, day: Int) -> Bool {
+  any holiday in holidays {
+    holiday.school_id == school_id and holiday.first_day <= day <= holiday.last_day
+  }
+}
+
+pub fn Calendar.new(holidays: [Holiday]) -> Calendar {
+  claim every id: Int?, day: Int { result.closed.has((id, day)) == is_listed(holidays, id, day) }
+
+  var closed = Set<(Int?, Int)>()
+  for at, holiday in holidays {
+    invariant every id: Int?, day: Int {
+      closed.has((id, day)) == is_listed(holidays[..at], id, day)
+    }
+
+    for next in holiday.first_day..holiday.last_day + 1 {
+      invariant every id: Int?, day: Int {
+        closed.has((id, day))
+          == (is_listed(holidays[..at], id, day)
+            or (id == holiday.school_id and holiday.first_day <= day < next))
+      }
+
+      closed.add((holiday.school_id, next))
+    }
+  }
+
+  Calendar { closed }
+}
+
+// Day 0 was a Thursday.
+fn is_weekend(day: Int) -> Bool { day.floor_mod(7) is 2 | 3 }
+
+pub fn Calendar.is_school_day(self, school_id: Int, day: Int) -> Bool {
+  claim if @closed.has((none, day)) or @closed.has((some(school_id), day)) { not result }
+
+  not (is_weekend(day) or @closed.has((none, day)) or @closed.has((some(school_id), day)))
+}
+
+pub fn Calendar.is_open_between(self, school_id: Int, after: DayNumber, before: DayNumber) -> Bool {
+  claim result == any day in after + 1..before { @is_school_day(school_id, day) }
+
+  for day in after + 1..before {
+    if @is_school_day(school_id, day) { return true }
+  }
+
+  false
+}

@@ -1,0 +1,38 @@
+// The pay office lists the holidays, of the district or of one school.
+import json { Json }
+import sql { Row }
+import time { Date }
+import server/db { Page, Tx }
+import server/http { Created }
+import server/row
+import server/verbs { Verbs }
+import ./access { PayOffice, User }
+import ./inputs { Day, Paging }
+import ./schools
+
+pub fn add_routes(edit router: http.Router<Text>) {
+  router.change("POST /holidays", add_holiday)
+  router.read("GET /holidays", list_holidays)
+  router.change("DELETE /holidays/:id", remove_holiday)
+}
+
+data NewHoliday is Json { first_day: Day, last_day: Day, school_id: Int? = none }
+data Holiday is Json, Row { id: Int, first_day: Date, last_day: Date, school_id: Int? }
+
+fn add_holiday(office: PayOffice, edit tx: Tx, new: NewHoliday) -> Created<Holiday> {
+  inputs.check_span(new.first_day, new.last_day)
+  if new.school_id is some(school_id) { schools.check_exists(edit tx, school_id) }
+
+  Created(row.required(tx.execute_one<Holiday>("""
+    insert into {access.holidays_for_office(office)} (first_day, last_day, school_id)
+    values ({new.first_day}, {new.last_day}, {new.school_id}) returning *
+    """)))
+}
+
+fn list_holidays(_: User, paging: Paging) -> Page<Holiday> {
+  db.page<Holiday>(access.holidays(), "first_day, id", paging.page())
+}
+
+fn remove_holiday(office: PayOffice, edit tx: Tx, id: Int) {
+  tx.must_change("delete from {access.holidays_for_office(office)} where id = {id}")
+}
