@@ -99,3 +99,9 @@ Holidays is tables.Shared { name = "holiday" }
 
 pub fn holidays() -> sql.Rows<Holidays> { Holidays.rows().read_only() }
 pub fn holidays_for_office(_: PayOffice) -> sql.Writable<Holidays, sql.Everyone> { Holidays.rows() }
+
+pub type Bells {}
+Bells is tables.Shared { name = "bell" }
+
+pub fn bells() -> sql.Rows<Bells> { Bells.rows().read_only() }
+pub fn bells_for_office(_: PayOffice) -> sql.Writable<Bells, sql.Everyone> { Bells.rows() }

@@ -40,5 +40,18 @@ pub Migrations is db.Schema {
           check (first_day <= last_day))
         """,
     ),
+    db.step(
+      "create_bell",
+      """
+        create table bell (
+          school_id bigint not null references school,
+          first_day date not null,
+          period integer not null,
+          starts integer not null,
+          ends integer not null,
+          check (starts < ends),
+          primary key (school_id, first_day, period))
+        """,
+    ),
   ]
 }

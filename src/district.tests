@@ -41,3 +41,16 @@ pub fn declare_holiday(first_day: Str, last_day: Str, school_id: Int? = none) ->
   body = json.object().put("first_day", first_day).put("last_day", last_day)
   office().post("/holidays", body.put("school_id", school_id).finish())
 }
+
+// The periods are numbered from 1.
+pub fn put_schedule(school_id: Int, first_day: Str, times: [(Str, Str)]) -> Reply {
+  var periods = List<Text>()
+  for at, (starts, ends) in times {
+    periods.push(
+      json.object().put("period", at + 1).put("starts", starts).put("ends", ends).finish()
+    )
+  }
+
+  office()
+    .put("/schools/{school_id}/schedules/{first_day}", "\{\"periods\":[{periods.join(",")}]\}")
+}

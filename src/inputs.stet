@@ -8,6 +8,7 @@ pub type Name = Text where 1 <= it.char_count() <= 200
 // A list's `after` and `limit`, from the query string.
 pub type Paging = owned.Wanted<500>
 
+pub type PeriodNumber = Int where 0 <= it <= 30
 pub type Day = Date where it.year >= 2000, "must be in 2000 or later"
 
 pub fn check_span(first_day: Date, last_day: Date) {

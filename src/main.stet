@@ -10,6 +10,7 @@ import server/db { Db, Tx }
 import server/http
 import ./access { Role }
 import ./database
+import ./schedules
 import ./holidays
 import ./accounts
 import ./schools
@@ -18,6 +19,7 @@ fn add_routes(edit router: http.Router<Text>) {
   schools.add_routes(edit router)
   accounts.add_routes(edit router)
   holidays.add_routes(edit router)
+  schedules.add_routes(edit router)
   router.health("/healthz", () => true)
 }
 

@@ -1,0 +1,75 @@
+// Each school's bell schedule, which says when its periods are. One is in force from its first day
+// until the next one's.
+import error
+import json { Json }
+import sql { Row }
+import time { Date, TimeOfDay }
+import server/db { Tx }
+import server/http
+import server/verbs { Verbs }
+import ./access { PayOffice, User }
+import ./inputs { Day, PeriodNumber }
+import ./schools
+
+pub fn add_routes(edit router: http.Router<Text>) {
+  router.change("PUT /schools/:school_id/schedules/:first_day", set_schedule)
+  router.query("GET /schools/:school_id/schedules/:day", show_schedule)
+}
+
+pub type Minute = Int where 0 <= it < 24 * 60  // Since midnight.
+
+// A period includes the minute when it starts, and not the one when it ends.
+pub data Bell is Row { period: PeriodNumber, starts: Minute, ends: Minute }
+
+// Returns the periods in force at the school that day, in order.
+pub fn bells_on(edit tx: Tx, school_id: Int, day: Date) -> List<Bell> {
+  tx.all<Bell>("""
+    select period, starts, ends from {access.bells()}
+    where school_id = {school_id} and first_day = (
+      select max(first_day) from {access.bells()}
+      where school_id = {school_id} and first_day <= {day})
+    order by starts
+    """)
+}
+
+type BellTime = TimeOfDay where it.second == 0 and it.ms == 0, "must be a whole minute"
+data Period is Json { period: PeriodNumber, starts: BellTime, ends: BellTime }
+data Schedule is Json { periods: List<Period> }
+
+fn minute_of(at: TimeOfDay) -> Minute { at.hour * 60 + at.minute }
+fn time_of(minute: Minute) -> BellTime { TimeOfDay.from_ms_since_midnight(minute * 60_000) }
+
+fn Schedule.is_in_order(self) -> Bool {
+  @periods.all(each => each.starts < each.ends) and every i in 1..@periods.size {
+    @periods[i - 1].period < @periods[i].period and @periods[i - 1].ends <= @periods[i].starts
+  }
+}
+
+fn set_schedule(office: PayOffice, edit tx: Tx, school_id: Int, first_day: Day, new: Schedule) {
+  schools.check_exists(edit tx, school_id)
+  if new.periods.is_empty() or not new.is_in_order() {
+    fail error.bad_request("List one or more periods, in order and with no overlap.")
+  }
+
+  bells = access.bells_for_office(office)
+  tx.execute("delete from {bells} where school_id = {school_id} and first_day = {first_day}")
+  for each in new.periods {
+    tx.execute("""
+      insert into {bells} (school_id, first_day, period, starts, ends)
+      values ({school_id}, {first_day}, {each.period}, {minute_of(each.starts)}, {minute_of(each.ends)})
+      """)
+  }
+}
+
+fn show_schedule(_: User, edit tx: Tx, school_id: Int, day: Day) -> Schedule {
+  bells = bells_on(edit tx, school_id, day)
+  if bells.is_empty() {
+    fail error.not_found("There's no schedule for that school and day.")
+  }
+
+  Schedule {
+    periods: bells.map(bell => {
+      Period { period: bell.period, starts: time_of(bell.starts), ends: time_of(bell.ends) }
+    }),
+  }
+}
