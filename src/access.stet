@@ -1,6 +1,7 @@
 // Who is calling, and which rows they may reach. A statement takes each table from one of these
 // functions, so a handler can't forget the rule.
 
+import error
 import json { Json }
 import keys
 import sql { Row }
@@ -29,6 +30,25 @@ data Identity is Row { id: Int, role: Role, school_id: Int? }
 pub User is verbs.Caller<Text> {
   checks = []
   fn admit(take by: SignedIn<Text>, _: (), edit tx: Tx) -> User { user_of(edit tx, by) }
+}
+
+// A teacher, or the pay office on behalf of one who can't report their own absence.
+pub check Reporter { pub id: Int, is_office: Bool }
+
+pub Reporter is verbs.Caller<Text> {
+  checks = ["teacher or pay office"]
+  fn admit(take by: SignedIn<Text>, _: (), edit tx: Tx) -> Reporter {
+    user = user_of(edit tx, by)
+    if user.role is not :teacher | :pay_office { fail error.forbidden() }
+    Reporter { id: user.id, is_office: user.role == :pay_office }
+  }
+}
+
+// Returns the teacher that a report is about, given the one that it names.
+pub fn Reporter.teacher_for(self, named: Int?) -> Int {
+  if @is_office { return error.check_field("teacher_id", named, "is needed") }
+  if named is some(id) and id != @id { fail error.forbidden() }
+  @id
 }
 
 fn user_of(edit tx: Tx, caller: SignedIn<Text>) -> User {
@@ -81,6 +101,11 @@ pub fn visible_accounts(user: User) -> sql.Rows<Accounts> {
   })
 }
 
+pub fn school_of_teacher(edit tx: Tx, id: Int) -> Int {
+  teacher = tx.find<Identity>(Accounts.rows().where("role = 'teacher'"), id)
+  teacher?.school_id else fail error.not_found("There's no such teacher.")
+}
+
 // ## Schools
 
 pub type Schools {}
@@ -105,3 +130,21 @@ Bells is tables.Shared { name = "bell" }
 
 pub fn bells() -> sql.Rows<Bells> { Bells.rows().read_only() }
 pub fn bells_for_office(_: PayOffice) -> sql.Writable<Bells, sql.Everyone> { Bells.rows() }
+
+// ## Absences
+
+pub type Absences {}
+Absences is tables.Shared { name = "absence" }
+
+pub fn visible_absences(user: User) -> sql.Rows<Absences> {
+  Absences.rows().read_only().where(match user.role {
+    :substitute => "false"
+    :teacher => "teacher_id = {user.id}"
+    :secretary => "school_id = {user.school_id}"
+    :pay_office => "true"
+  })
+}
+
+pub fn absences_to_report(reporter: Reporter) -> sql.Writable<Absences, sql.Everyone> {
+  Absences.rows().where(if reporter.is_office { "true" } else { "teacher_id = {reporter.id}" })
+}

@@ -53,5 +53,21 @@ pub Migrations is db.Schema {
           primary key (school_id, first_day, period))
         """,
     ),
+    db.step(
+      "create_absence",
+      """
+        create table absence (
+          id bigserial primary key,
+          teacher_id bigint not null,
+          school_id bigint not null,
+          day date not null,
+          period integer not null,
+          reported_by bigint not null references account,
+          foreign key (teacher_id, school_id) references account (id, school_id),
+          unique (teacher_id, day, period));
+        create index absence_by_day on absence (day, id);
+        create index absence_by_school on absence (school_id, day, id)
+        """,
+    ),
   ]
 }

@@ -54,3 +54,27 @@ pub fn put_schedule(school_id: Int, first_day: Str, times: [(Str, Str)]) -> Repl
   office()
     .put("/schools/{school_id}/schedules/{first_day}", "\{\"periods\":[{periods.join(",")}]\}")
 }
+
+pub data Campus { id: Int, teacher: Person, secretary: Person }
+
+fn add_campus(name: Str, times: [(Str, Str)]) -> Campus {
+  id = add_school(name)
+  expect put_schedule(id, "2026-08-01", times).status() == 204
+  Campus {
+    id,
+    teacher: add_person("{name}-teacher", :teacher, id),
+    secretary: add_person("{name}-secretary", :secretary, id),
+  }
+}
+
+// Oak has six periods of an hour, from 8:00 to 14:00.
+pub fn add_oak() -> Campus {
+  add_campus("oak", [
+    ("08:00", "09:00"),
+    ("09:00", "10:00"),
+    ("10:00", "11:00"),
+    ("11:00", "12:00"),
+    ("12:00", "13:00"),
+    ("13:00", "14:00"),
+  ])
+}

@@ -7,6 +7,7 @@ import server/http { Created }
 import server/row
 import server/verbs { Verbs }
 import ./access { PayOffice, User }
+import ./calendar { Calendar }
 import ./inputs { Day, Paging }
 import ./schools
 
@@ -35,4 +36,12 @@ fn list_holidays(_: User, paging: Paging) -> Page<Holiday> {
 
 fn remove_holiday(office: PayOffice, edit tx: Tx, id: Int) {
   tx.must_change("delete from {access.holidays_for_office(office)} where id = {id}")
+}
+
+pub fn load_calendar(edit tx: Tx) -> Calendar {
+  Calendar(tx.all<Holiday>("select * from {access.holidays()}").map(holiday => calendar.Holiday {
+    school_id: holiday.school_id,
+    first_day: holiday.first_day.day_number(),
+    last_day: holiday.last_day.day_number(),
+  }))
 }

@@ -1,6 +1,8 @@
 // What several routes read from a request.
 import error
+import sql
 import time { Date }
+import server/http
 import server/owned
 
 pub type Name = Text where 1 <= it.char_count() <= 200
@@ -9,10 +11,21 @@ pub type Name = Text where 1 <= it.char_count() <= 200
 pub type Paging = owned.Wanted<500>
 
 pub type PeriodNumber = Int where 0 <= it <= 30
+pub type Periods = List<PeriodNumber> where not it.is_empty(), "can't be empty"
 pub type Day = Date where it.year >= 2000, "must be in 2000 or later"
 
 pub fn check_span(first_day: Date, last_day: Date) {
   if not (0 <= time.days_between(first_day, last_day) < 366) {
     fail error.bad_request("first_day to last_day must be from 1 to 366 days.")
   }
+}
+
+pub data DayFilter { first_day: Day? = none, last_day: Day? = none }
+pub DayFilter is http.Query
+
+pub fn DayFilter.narrow<T: sql.Named>(self, take all: sql.Rows<T>) -> sql.Rows<T> {
+  var rows = all
+  if @first_day is some(first_day) { rows = rows.where("day >= {first_day}") }
+  if @last_day is some(last_day) { rows = rows.where("day <= {last_day}") }
+  rows
 }

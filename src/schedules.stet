@@ -8,7 +8,7 @@ import server/db { Tx }
 import server/http
 import server/verbs { Verbs }
 import ./access { PayOffice, User }
-import ./inputs { Day, PeriodNumber }
+import ./inputs { Day, PeriodNumber, Periods }
 import ./schools
 
 pub fn add_routes(edit router: http.Router<Text>) {
@@ -22,7 +22,7 @@ pub type Minute = Int where 0 <= it < 24 * 60  // Since midnight.
 pub data Bell is Row { period: PeriodNumber, starts: Minute, ends: Minute }
 
 // Returns the periods in force at the school that day, in order.
-pub fn bells_on(edit tx: Tx, school_id: Int, day: Date) -> List<Bell> {
+fn bells_on(edit tx: Tx, school_id: Int, day: Date) -> List<Bell> {
   tx.all<Bell>("""
     select period, starts, ends from {access.bells()}
     where school_id = {school_id} and first_day = (
@@ -30,6 +30,21 @@ pub fn bells_on(edit tx: Tx, school_id: Int, day: Date) -> List<Bell> {
       where school_id = {school_id} and first_day <= {day})
     order by starts
     """)
+}
+
+// Returns the wanted periods of that day, or all of them if none are named.
+pub fn find_periods(edit tx: Tx, school_id: Int, day: Date, wanted: Periods?) -> List<Bell> {
+  bells = bells_on(edit tx, school_id, day)
+  if bells.is_empty() {
+    fail error.conflict("The school has no schedule then.", code: "no_schedule")
+  }
+
+  numbers = wanted else return bells
+  if not numbers.all(number => bells.any(bell => bell.period == number)) {
+    fail error.conflict("The school has no such period then.", code: "no_such_period")
+  }
+
+  bells.filter(bell => numbers.has(bell.period))
 }
 
 type BellTime = TimeOfDay where it.second == 0 and it.ms == 0, "must be a whole minute"

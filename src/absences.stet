@@ -1,0 +1,65 @@
+// Teachers report the periods that they're away. Each period is a row.
+import error
+import json { Json }
+import sql { Row }
+import time { Date }
+import server/db { Page, Tx }
+import server/http { Created }
+import server/verbs { Verbs }
+import ./access { Reporter, User }
+import ./holidays
+import ./inputs { Day, DayFilter, Paging, Periods }
+import ./schedules
+
+pub fn add_routes(edit router: http.Router<Text>) {
+  router.change("POST /absences", report)
+  router.read("GET /absences", list_absences)
+  router.change("DELETE /absences/:id", withdraw)
+}
+
+data Absence is Json, Row { id: Int, teacher_id: Int, school_id: Int, day: Date, period: Int }
+
+data Report {
+  teacher_id: Int? = none,  // Only needed when the pay office reports for a teacher.
+  first_day: Day,
+  last_day: Day? = none,
+  periods: Periods? = none,  // If it's left out, it's every period.
+}
+
+Report is Json { null_is_none = false }
+data Reported is Json { absences: List<Absence> }
+
+// Skips the days with no school, and the periods that have been reported already.
+fn report(reporter: Reporter, edit tx: Tx, new: Report) -> Created<Reported> {
+  teacher_id = reporter.teacher_for(new.teacher_id)
+  school_id = access.school_of_teacher(edit tx, teacher_id)
+  last_day = new.last_day else new.first_day
+  inputs.check_span(new.first_day, last_day)
+
+  calendar = holidays.load_calendar(edit tx)
+  days = new.first_day.through(last_day)
+    .filter(day => { calendar.is_school_day(school_id, day.day_number()) })
+  if days.is_empty() {
+    fail error.conflict("There's no school then.", code: "no_school")
+  }
+
+  var absences = List<Absence>()
+  for day in days {
+    periods = schedules.find_periods(edit tx, school_id, day, new.periods).map(bell => bell.period)
+    absences.append(tx.execute_all<Absence>("""
+      insert into {access.absences_to_report(reporter)} (teacher_id, school_id, day, period, reported_by)
+      select {teacher_id}, {school_id}, {day}::date, unnest({periods}::integer[]), {reporter.id}
+      on conflict (teacher_id, day, period) do nothing returning *
+      """))
+  }
+
+  Created(Reported { absences })
+}
+
+fn list_absences(user: User, filter: DayFilter, paging: Paging) -> Page<Absence> {
+  db.page<Absence>(filter.narrow(access.visible_absences(user)), "day, id", paging.page())
+}
+
+fn withdraw(reporter: Reporter, edit tx: Tx, id: Int) {
+  tx.must_change("delete from {access.absences_to_report(reporter)} where id = {id}")
+}
