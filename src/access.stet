@@ -32,6 +32,17 @@ pub User is verbs.Caller<Text> {
   fn admit(take by: SignedIn<Text>, _: (), edit tx: Tx) -> User { user_of(edit tx, by) }
 }
 
+pub check Substitute { pub id: Int }
+
+pub Substitute is verbs.Caller<Text> {
+  checks = ["substitute"]
+  fn admit(take by: SignedIn<Text>, _: (), edit tx: Tx) -> Substitute {
+    user = user_of(edit tx, by)
+    if user.role != :substitute { fail error.forbidden() }
+    Substitute { id: user.id }
+  }
+}
+
 // A teacher, or the pay office on behalf of one who can't report their own absence.
 pub check Reporter { pub id: Int, is_office: Bool }
 
@@ -147,4 +158,26 @@ pub fn visible_absences(user: User) -> sql.Rows<Absences> {
 
 pub fn absences_to_report(reporter: Reporter) -> sql.Writable<Absences, sql.Everyone> {
   Absences.rows().where(if reporter.is_office { "true" } else { "teacher_id = {reporter.id}" })
+}
+
+// ## Timesheet entries
+
+pub type Entries {}
+
+Entries is tables.Shared {
+  name = "entry"
+  fixed = ["substitute_id", "teacher_id", "day", "period"]
+}
+
+pub fn visible_entries(user: User) -> sql.Rows<Entries> {
+  Entries.rows().read_only().where(match user.role {
+    :substitute => "substitute_id = {user.id}"
+    :teacher => "teacher_id = {user.id}"
+    :secretary => "school_id = {user.school_id}"
+    :pay_office => "true"
+  })
+}
+
+pub fn own_entries(substitute: Substitute) -> sql.Writable<Entries, sql.Everyone> {
+  Entries.rows().where("substitute_id = {substitute.id}")
 }

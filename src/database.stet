@@ -69,5 +69,27 @@ pub Migrations is db.Schema {
         create index absence_by_school on absence (school_id, day, id)
         """,
     ),
+    db.step(
+      "create_entry",
+      """
+        create table entry (
+          id bigserial primary key,
+          substitute_id bigint not null references account,
+          teacher_id bigint not null,
+          school_id bigint not null,
+          day date not null,
+          period integer not null,
+          starts integer not null,
+          ends integer not null,
+          status text not null default 'pending'
+            check (status in ('pending', 'confirmed', 'rejected')),
+          check (starts < ends),
+          foreign key (teacher_id, school_id) references account (id, school_id),
+          unique (teacher_id, day, period, substitute_id));
+        create index entry_by_day on entry (day, id);
+        create index entry_by_school on entry (school_id, day, id);
+        create index entry_by_substitute on entry (substitute_id, day, id)
+        """,
+    ),
   ]
 }

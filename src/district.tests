@@ -78,3 +78,8 @@ pub fn add_oak() -> Campus {
     ("13:00", "14:00"),
   ])
 }
+
+pub fn hand_in(substitute: Person, teacher: Person, day: Str, periods: [Int]) -> Reply {
+  body = json.object().put("teacher_id", teacher.id).put("day", day).put("periods", periods)
+  substitute.client.post("/timesheets", body.finish())
+}

@@ -20,6 +20,13 @@ pub fn check_span(first_day: Date, last_day: Date) {
   }
 }
 
+// By the end of a school day, the date in UTC has caught up with the local one everywhere.
+pub fn check_not_future(day: Date) {
+  if day > time.date(Clock.now()) {
+    fail error.conflict("That day hasn't come.", code: "future_day")
+  }
+}
+
 pub data DayFilter { first_day: Day? = none, last_day: Day? = none }
 pub DayFilter is http.Query
 

@@ -10,6 +10,7 @@ import server/db { Db, Tx }
 import server/http
 import ./access { Role }
 import ./database
+import ./timesheets
 import ./absences
 import ./schedules
 import ./holidays
@@ -22,6 +23,7 @@ fn add_routes(edit router: http.Router<Text>) {
   holidays.add_routes(edit router)
   schedules.add_routes(edit router)
   absences.add_routes(edit router)
+  timesheets.add_routes(edit router)
   router.health("/healthz", () => true)
 }
 

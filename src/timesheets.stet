@@ -1,0 +1,75 @@
+// Substitutes claim the periods that they covered. Each period is an entry.
+import error
+import json { Json }
+import sql { Row }
+import time { Date }
+import server/db { Page, Tx }
+import server/http { Created }
+import server/verbs { Verbs }
+import ./access { Substitute, User }
+import ./holidays
+import ./inputs { Day, DayFilter, Paging, Periods }
+import ./schedules
+
+pub fn add_routes(edit router: http.Router<Text>) {
+  router.change("POST /timesheets", submit)
+  router.read("GET /entries", list_entries)
+  router.change("DELETE /entries/:id", withdraw)
+}
+
+pub type Status = pending | confirmed | rejected
+pub Status is Json
+pub Status is Row
+
+data Listed is Json, Row {
+  id: Int,
+  substitute_id: Int,
+  teacher_id: Int,
+  school_id: Int,
+  day: Date,
+  period: Int,
+  status: Status,
+}
+
+data Timesheet is Json { teacher_id: Int, day: Day, periods: Periods }
+data Submitted is Json { entries: List<Listed> }
+
+// The absence needn't have been reported yet, and the day may be in a closed payroll. This skips
+// the periods that the substitute has claimed already.
+fn submit(substitute: Substitute, edit tx: Tx, new: Timesheet) -> Created<Submitted> {
+  school_id = access.school_of_teacher(edit tx, new.teacher_id)
+  inputs.check_not_future(new.day)
+  if not holidays.load_calendar(edit tx).is_school_day(school_id, new.day.day_number()) {
+    fail error.conflict("There's no school then.", code: "no_school")
+  }
+
+  var entries = List<Listed>()
+  for bell in schedules.find_periods(edit tx, school_id, new.day, new.periods) {
+    entries.append(tx.execute_all<Listed>("""
+      insert into {access.own_entries(substitute)}
+        (substitute_id, teacher_id, school_id, day, period, starts, ends)
+      values ({substitute.id}, {new.teacher_id}, {school_id}, {new.day}, {bell.period},
+        {bell.starts}, {bell.ends})
+      on conflict (teacher_id, day, period, substitute_id) do nothing returning *
+      """))
+  }
+
+  Created(Submitted { entries })
+}
+
+data StatusFilter is http.Query { status: Status? = none }
+
+fn list_entries(user: User, days: DayFilter, filter: StatusFilter, paging: Paging) -> Page<Listed> {
+  var rows = days.narrow(access.visible_entries(user))
+  if filter.status is some(status) { rows = rows.where("status = {status}") }
+  db.page<Listed>(rows, "day, id", paging.page())
+}
+
+fn withdraw(substitute: Substitute, edit tx: Tx, id: Int) {
+  entry = error.found(tx.find<Listed>(access.own_entries(substitute), id))
+  if entry.status != :pending {
+    fail error.conflict("A secretary has already decided on that entry.", code: "decided")
+  }
+
+  tx.delete(access.own_entries(substitute), entry)
+}
