@@ -12,6 +12,7 @@ import server/row
 import server/row_ids
 import server/tables
 import server/verbs
+import ./matching { Entry }
 
 // ## Callers
 
@@ -40,6 +41,17 @@ pub Substitute is verbs.Caller<Text> {
     user = user_of(edit tx, by)
     if user.role != :substitute { fail error.forbidden() }
     Substitute { id: user.id }
+  }
+}
+
+pub check Secretary { pub id: Int, school_id: Int }
+
+pub Secretary is verbs.Caller<Text> {
+  checks = ["secretary"]
+  fn admit(take by: SignedIn<Text>, _: (), edit tx: Tx) -> Secretary {
+    user = user_of(edit tx, by)
+    if user.role != :secretary { fail error.forbidden() }
+    Secretary { id: user.id, school_id: user.school_id else panic("a secretary has a school") }
   }
 }
 
@@ -180,4 +192,17 @@ pub fn visible_entries(user: User) -> sql.Rows<Entries> {
 
 pub fn own_entries(substitute: Substitute) -> sql.Writable<Entries, sql.Everyone> {
   Entries.rows().where("substitute_id = {substitute.id}")
+}
+
+pub fn entries_to_decide(secretary: Secretary) -> sql.Writable<Entries, sql.Everyone> {
+  Entries.rows().where("school_id = {secretary.school_id}")
+}
+
+// Returns the confirmed entries that could conflict with this one. They may be another school's,
+// so they aren't for showing to a secretary.
+pub fn confirmed_near(edit tx: Tx, entry: Entry) -> List<Entry> {
+  tx.all<Entry>("""
+    select * from {Entries.rows()} where day = {entry.day} and status = 'confirmed'
+      and (teacher_id = {entry.teacher_id} or substitute_id = {entry.substitute_id})
+    """)
 }

@@ -91,5 +91,13 @@ pub Migrations is db.Schema {
         create index entry_by_substitute on entry (substitute_id, day, id)
         """,
     ),
+    db.step(
+      "add_decisions",
+      """
+        alter table entry
+          add column decided_by bigint references account,
+          add column decided_at timestamptz
+        """,
+    ),
   ]
 }

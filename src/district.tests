@@ -79,7 +79,27 @@ pub fn add_oak() -> Campus {
   ])
 }
 
+// Elm has three periods of 90 minutes. The first overlaps Oak's second and third, and the second
+// starts as Oak's third ends.
+pub fn add_elm() -> Campus {
+  add_campus("elm", [("09:30", "11:00"), ("11:00", "12:30"), ("14:00", "15:30")])
+}
+
 pub fn hand_in(substitute: Person, teacher: Person, day: Str, periods: [Int]) -> Reply {
   body = json.object().put("teacher_id", teacher.id).put("day", day).put("periods", periods)
   substitute.client.post("/timesheets", body.finish())
+}
+
+// Returns the new entries' ids.
+pub fn claim_periods(substitute: Person, teacher: Person, day: Str, periods: [Int]) -> List<Int> {
+  reply = hand_in(substitute, teacher, day, periods)
+  List.filled_by(periods.size, at => reply.int_at("entries.{at}.id"))
+}
+
+pub fn Person.confirm(self, ids: [Int]) -> Reply {
+  @client.post("/entries/confirm", json.object().put("entry_ids", ids).finish())
+}
+
+pub fn Person.reject(self, ids: [Int]) -> Reply {
+  @client.post("/entries/reject", json.object().put("entry_ids", ids).finish())
 }

@@ -10,6 +10,7 @@ import server/db { Db, Tx }
 import server/http
 import ./access { Role }
 import ./database
+import ./decisions
 import ./timesheets
 import ./absences
 import ./schedules
@@ -24,6 +25,7 @@ fn add_routes(edit router: http.Router<Text>) {
   schedules.add_routes(edit router)
   absences.add_routes(edit router)
   timesheets.add_routes(edit router)
+  decisions.add_routes(edit router)
   router.health("/healthz", () => true)
 }
 

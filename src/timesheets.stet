@@ -9,6 +9,7 @@ import server/verbs { Verbs }
 import ./access { Substitute, User }
 import ./holidays
 import ./inputs { Day, DayFilter, Paging, Periods }
+import ./matching { Status }
 import ./schedules
 
 pub fn add_routes(edit router: http.Router<Text>) {
@@ -16,10 +17,6 @@ pub fn add_routes(edit router: http.Router<Text>) {
   router.read("GET /entries", list_entries)
   router.change("DELETE /entries/:id", withdraw)
 }
-
-pub type Status = pending | confirmed | rejected
-pub Status is Json
-pub Status is Row
 
 data Listed is Json, Row {
   id: Int,
