@@ -60,6 +60,12 @@ fn list_absences(user: User, filter: DayFilter, paging: Paging) -> Page<Absence>
   db.page<Absence>(filter.narrow(access.visible_absences(user)), "day, id", paging.page())
 }
 
+// A teacher can't take away a substitute's pay. The secretary has to reject the entry first.
 fn withdraw(reporter: Reporter, edit tx: Tx, id: Int) {
-  tx.must_change("delete from {access.absences_to_report(reporter)} where id = {id}")
+  absence = error.found(tx.find<Absence>(access.absences_to_report(reporter), id))
+  if access.is_confirmed(edit tx, absence.teacher_id, absence.day, absence.period) {
+    fail error.conflict("A substitute is confirmed for that period.", code: "work_confirmed")
+  }
+
+  tx.delete(access.absences_to_report(reporter), absence)
 }

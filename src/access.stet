@@ -5,6 +5,7 @@ import error
 import json { Json }
 import keys
 import sql { Row }
+import time { Date }
 import server/auth
 import server/db { Tx }
 import server/http { SignedIn, Staff }
@@ -205,4 +206,14 @@ pub fn confirmed_near(edit tx: Tx, entry: Entry) -> List<Entry> {
     select * from {Entries.rows()} where day = {entry.day} and status = 'confirmed'
       and (teacher_id = {entry.teacher_id} or substitute_id = {entry.substitute_id})
     """)
+}
+
+pub fn entries_for_office(_: PayOffice) -> sql.Writable<Entries, sql.Everyone> { Entries.rows() }
+
+pub fn is_confirmed(edit tx: Tx, teacher_id: Int, day: Date, period: Int) -> Bool {
+  tx.one<Int>("""
+    select id from {Entries.rows()}
+    where teacher_id = {teacher_id} and day = {day} and period = {period} and status = 'confirmed'
+    """)
+    is not none
 }

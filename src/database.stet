@@ -99,5 +99,18 @@ pub Migrations is db.Schema {
           add column decided_at timestamptz
         """,
     ),
+    // The ranges of one id let this do without the btree_gist extension. It's deferrable so that
+    // it's checked at the end of a statement, which may move several periods at once.
+    db.step(
+      "forbid_double_pay",
+      """
+        create unique index one_substitute_a_period on entry (teacher_id, day, period)
+          where status = 'confirmed';
+        alter table entry add constraint one_place_at_a_time exclude using gist (
+          int8range(substitute_id, substitute_id, '[]') with &&,
+          tsrange(day + starts * interval '1 minute', day + ends * interval '1 minute') with &&)
+          where (status = 'confirmed') deferrable
+        """,
+    ),
   ]
 }

@@ -1,8 +1,11 @@
 import keys
 import tasks
+import server/db
 import server/scenarios
 import server/test_db
-import ./district { add_elm, add_oak, add_person, claim_periods, with_server }
+import ./district {
+  add_elm, add_oak, add_person, claim_periods, declare_holiday, put_schedule, with_server,
+}
 
 with scenarios
 with Keys, keys.KeyChecks = district.fake_keys()
@@ -64,5 +67,52 @@ test "of two colliding confirmations at once, one succeeds" {
     both = [first, second]
     statuses = tasks.map_index(2, i => both[i].0.confirm(both[i].1).status())
     expect statuses.sorted() == [204, 409] and confirmed_count() == 1
+  })
+}
+
+test "the database itself refuses a period paid twice, or a substitute in two places" {
+  with_server(() => {
+    (oak, elm) = (add_oak(), add_elm())
+    (ann, bo) = (add_person("ann", :substitute), add_person("bo", :substitute))
+    expect oak.secretary.confirm(claim_periods(ann, oak.teacher, friday, [3])).status() == 204
+    rivals =
+      claim_periods(bo, oak.teacher, friday, [3]) + claim_periods(ann, elm.teacher, friday, [1])
+    with db.Pool = db.new_pool(), db.Db = test_db.of_scene() {
+      for id in rivals {
+        expect db.execute(
+          "update entry set status = 'confirmed' where id = {id}"
+        ) fails error.Error { status: 409, .. }
+      }
+    }
+  })
+}
+
+test "confirmed work can't be undone by withdrawing its absence, or by a holiday" {
+  with_server(() => {
+    (oak, elm, ann) = (add_oak(), add_elm(), add_person("ann", :substitute))
+    absence = "/absences/{oak.teacher.report(friday, [1]).int_at("absences.0.id")}"
+    ids = claim_periods(ann, oak.teacher, friday, [1])
+    expect oak.secretary.confirm(ids).status() == 204
+    expect oak.teacher.client.delete(absence).text_at("code") == "work_confirmed"
+    expect declare_holiday("2027-02-11", "2027-02-15").text_at("code") == "work_confirmed"
+    expect declare_holiday(friday, friday, oak.id).text_at("code") == "work_confirmed"
+    expect declare_holiday(friday, friday, elm.id).status() == 201
+
+    expect oak.secretary.reject(ids).status() == 204
+    expect oak.teacher.client.delete(absence).status() == 204
+    expect declare_holiday(friday, friday).status() == 201
+    expect oak.secretary.confirm(ids).text_at("code") == "no_school"
+  })
+}
+
+test "a corrected schedule moves its entries, unless that puts someone in two places" {
+  with_server(() => {
+    (oak, elm, ann) = (add_oak(), add_elm(), add_person("ann", :substitute))
+    expect oak.secretary.confirm(claim_periods(ann, oak.teacher, friday, [1, 2])).status() == 204
+    expect elm.secretary.confirm(claim_periods(ann, elm.teacher, friday, [2])).status() == 204
+    expect put_schedule(oak.id, friday, [("08:00", "09:00")]).text_at("code") == "period_in_use"
+    expect put_schedule(oak.id, friday, [("09:00", "10:00"), ("10:00", "11:01")]).status() == 409
+    expect put_schedule(oak.id, friday, [("09:00", "10:00"), ("10:00", "11:00")]).status() == 204
+    expect test_db.rows("select starts from entry order by id") == [["540"], ["600"], ["660"]]
   })
 }

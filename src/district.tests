@@ -85,6 +85,10 @@ pub fn add_elm() -> Campus {
   add_campus("elm", [("09:30", "11:00"), ("11:00", "12:30"), ("14:00", "15:30")])
 }
 
+pub fn Person.report(self, day: Str, periods: [Int]) -> Reply {
+  @client.post("/absences", json.object().put("first_day", day).put("periods", periods).finish())
+}
+
 pub fn hand_in(substitute: Person, teacher: Person, day: Str, periods: [Int]) -> Reply {
   body = json.object().put("teacher_id", teacher.id).put("day", day).put("periods", periods)
   substitute.client.post("/timesheets", body.finish())

@@ -1,4 +1,5 @@
 // The pay office lists the holidays, of the district or of one school.
+import error
 import json { Json }
 import sql { Row }
 import time { Date }
@@ -23,6 +24,17 @@ data Holiday is Json, Row { id: Int, first_day: Date, last_day: Date, school_id:
 fn add_holiday(office: PayOffice, edit tx: Tx, new: NewHoliday) -> Created<Holiday> {
   inputs.check_span(new.first_day, new.last_day)
   if new.school_id is some(school_id) { schools.check_exists(edit tx, school_id) }
+
+  // A holiday on a day that was worked would cost someone their pay, or a day of their run.
+  worked = tx.one<Int>("""
+    select id from {access.entries_for_office(office)}
+    where status = 'confirmed' and day between {new.first_day} and {new.last_day}
+      and school_id = coalesce({new.school_id}, school_id)
+    limit 1
+    """)
+  if worked is some(id) {
+    fail error.conflict("Entry {id} is confirmed for one of those days.", code: "work_confirmed")
+  }
 
   Created(row.required(tx.execute_one<Holiday>("""
     insert into {access.holidays_for_office(office)} (first_day, last_day, school_id)

@@ -74,6 +74,33 @@ fn set_schedule(office: PayOffice, edit tx: Tx, school_id: Int, first_day: Day, 
       values ({school_id}, {first_day}, {each.period}, {minute_of(each.starts)}, {minute_of(each.ends)})
       """)
   }
+
+  retime_entries(office, edit tx, school_id, first_day)
+}
+
+// Entries have a copy of their period's times, for the constraint that keeps a substitute in one
+// place. If the new times would break it, the request gets a 409.
+fn retime_entries(office: PayOffice, edit tx: Tx, school_id: Int, first_day: Date) {
+  bells = access.bells().where("school_id = {school_id} and first_day = {first_day}")
+  next_schedule = tx.one<Date>("""
+    select first_day from {access.bells()} where school_id = {school_id} and first_day > {first_day}
+    order by first_day limit 1
+    """)
+  entries = access.entries_for_office(office).where("""
+    school_id = {school_id} and day >= {first_day} and day < coalesce({next_schedule}::date, 'infinity')
+    """)
+
+  stranded = tx.one<Int>(
+    "select id from {entries} where period not in (select bell.period from {bells}) limit 1"
+  )
+  if stranded is some(id) {
+    fail error.conflict("Entry {id} is for a period that this leaves out.", code: "period_in_use")
+  }
+
+  tx.execute("""
+    update {entries}
+    set (starts, ends) = (select bell.starts, bell.ends from {bells} where bell.period = entry.period)
+    """)
 }
 
 fn show_schedule(_: User, edit tx: Tx, school_id: Int, day: Day) -> Schedule {
