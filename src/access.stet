@@ -217,3 +217,14 @@ pub fn is_confirmed(edit tx: Tx, teacher_id: Int, day: Date, period: Int) -> Boo
     """)
     is not none
 }
+
+// ## Pay
+
+pub type RateHistory {}
+RateHistory is tables.Shared { name = "rates" }
+
+pub fn rate_history() -> sql.Rows<RateHistory> { RateHistory.rows().read_only() }
+
+pub fn rate_history_for_office(_: PayOffice) -> sql.Writable<RateHistory, sql.Everyone> {
+  RateHistory.rows()
+}

@@ -112,5 +112,16 @@ pub Migrations is db.Schema {
           where (status = 'confirmed') deferrable
         """,
     ),
+    db.step(
+      "create_rates",
+      """
+        create table rates (
+          first_day date primary key,
+          daily_cents bigint not null,
+          long_term_daily_cents bigint not null,
+          full_day_minutes integer not null,
+          long_term_days integer not null)
+        """,
+    ),
   ]
 }

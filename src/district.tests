@@ -107,3 +107,13 @@ pub fn Person.confirm(self, ids: [Int]) -> Reply {
 pub fn Person.reject(self, ids: [Int]) -> Reply {
   @client.post("/entries/reject", json.object().put("entry_ids", ids).finish())
 }
+
+// Four hours make a full day, and three days make a run long-term.
+pub fn put_rates(first_day: Str, daily_cents: Int, long_term_daily_cents: Int) -> Reply {
+  body = json.object()
+    .put("daily_cents", daily_cents)
+    .put("long_term_daily_cents", long_term_daily_cents)
+    .put("full_day_minutes", 240)
+    .put("long_term_days", 3)
+  office().put("/rates/{first_day}", body.finish())
+}

@@ -10,6 +10,7 @@ import server/db { Db, Tx }
 import server/http
 import ./access { Role }
 import ./database
+import ./rate_history
 import ./decisions
 import ./timesheets
 import ./absences
@@ -26,6 +27,7 @@ fn add_routes(edit router: http.Router<Text>) {
   absences.add_routes(edit router)
   timesheets.add_routes(edit router)
   decisions.add_routes(edit router)
+  rate_history.add_routes(edit router)
   router.health("/healthz", () => true)
 }
 
