@@ -75,8 +75,12 @@ pub fn Reporter.teacher_for(self, named: Int?) -> Int {
   @id
 }
 
+pub fn id_of(caller_id: Str) -> Int {
+  caller_id.to_int() else panic("sign_in only gives out accounts' ids")
+}
+
 fn user_of(edit tx: Tx, caller: SignedIn<Text>) -> User {
-  id = caller.id.to_int() else panic("sign_in only gives out accounts' ids")
+  id = id_of(caller.id)
   Identity { role, school_id, .. } = row.required(tx.find<Identity>(Accounts.rows(), id))
   User { id, role, school_id }
 }
@@ -173,6 +177,8 @@ pub fn absences_to_report(reporter: Reporter) -> sql.Writable<Absences, sql.Ever
   Absences.rows().where(if reporter.is_office { "true" } else { "teacher_id = {reporter.id}" })
 }
 
+pub fn absences_for_office(_: PayOffice) -> sql.Rows<Absences> { Absences.rows().read_only() }
+
 // ## Timesheet entries
 
 pub type Entries {}
@@ -227,4 +233,16 @@ pub fn rate_history() -> sql.Rows<RateHistory> { RateHistory.rows().read_only() 
 
 pub fn rate_history_for_office(_: PayOffice) -> sql.Writable<RateHistory, sql.Everyone> {
   RateHistory.rows()
+}
+
+pub type Payrolls {}
+Payrolls is tables.Shared { name = "payroll" }
+
+pub fn payrolls(_: PayOffice) -> sql.Writable<Payrolls, sql.Everyone> { Payrolls.rows() }
+
+pub type PayLines {}
+PayLines is tables.Shared { name = "pay_line" }
+
+pub fn pay_lines_for_office(_: PayOffice) -> sql.Writable<PayLines, sql.Everyone> {
+  PayLines.rows()
 }

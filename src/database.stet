@@ -123,5 +123,29 @@ pub Migrations is db.Schema {
           long_term_days integer not null)
         """,
     ),
+    db.step(
+      "create_payroll",
+      """
+        create table payroll (
+          id bigserial primary key,
+          last_day date not null unique,
+          closed_at timestamptz not null default now(),
+          closed_by bigint not null references account);
+        create table pay_line (
+          payroll_id bigint not null references payroll,
+          substitute_id bigint not null references account,
+          day date not null,
+          is_back_pay boolean not null,
+          minutes integer not null,
+          half_days integer not null,
+          long_term_half_days integer not null,
+          earned_cents bigint not null,
+          paid_before_cents bigint not null,
+          cents bigint not null,
+          check (paid_before_cents + cents = earned_cents),
+          primary key (payroll_id, substitute_id, day));
+        create index pay_line_by_substitute on pay_line (substitute_id, day, payroll_id)
+        """,
+    ),
   ]
 }

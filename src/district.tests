@@ -117,3 +117,15 @@ pub fn put_rates(first_day: Str, daily_cents: Int, long_term_daily_cents: Int) -
     .put("long_term_days", 3)
   office().put("/rates/{first_day}", body.finish())
 }
+
+// The teacher, the substitute and the secretary all do their part. Returns the entries' ids.
+pub fn work(substitute: Person, campus: Campus, day: Str, periods: [Int]) -> List<Int> {
+  expect campus.teacher.report(day, periods).status() == 201
+  ids = claim_periods(substitute, campus.teacher, day, periods)
+  expect campus.secretary.confirm(ids).status() == 204
+  ids
+}
+
+pub fn close_payroll(last_day: Str) -> Reply {
+  office().post("/payrolls", json.object().put("last_day", last_day).finish())
+}

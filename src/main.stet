@@ -10,6 +10,7 @@ import server/db { Db, Tx }
 import server/http
 import ./access { Role }
 import ./database
+import ./payrolls
 import ./rate_history
 import ./decisions
 import ./timesheets
@@ -28,6 +29,7 @@ fn add_routes(edit router: http.Router<Text>) {
   timesheets.add_routes(edit router)
   decisions.add_routes(edit router)
   rate_history.add_routes(edit router)
+  payrolls.add_routes(edit router)
   router.health("/healthz", () => true)
 }
 

@@ -1,0 +1,96 @@
+// Matches confirmed entries to absences, and works out everyone's lines for a close.
+import error
+import json { Json }
+import sql { Row }
+import time { Date }
+import server/db { Tx }
+import ./access { PayOffice }
+import ./holidays
+import ./rate_history
+import ./rates { Dated, DayMinutes }
+import ./runs { Cover }
+import ./settlement
+
+// One substitute's pay for one date. `cents` is what to pay now, and is negative to take some back.
+pub data PayLine {
+  substitute_id: Int,
+  day: Date,
+  is_back_pay: Bool,
+  minutes: Int,
+  half_days: Int,
+  long_term_half_days: Int,
+  earned_cents: Int,
+  paid_before_cents: Int,
+  cents: Int,
+}
+
+pub PayLine is Json
+pub PayLine is Row
+
+// Returns the lines that settle every date up to `last_day`, by substitute and then by date. It
+// loads one substitute's history at a time, so its memory doesn't grow with the district's.
+pub fn due(office: PayOffice, edit tx: Tx, closed_through: Date?, last_day: Date) -> List<PayLine> {
+  calendar = holidays.load_calendar(edit tx)
+  history = rate_history.load(edit tx)
+  substitute_ids = tx.all<Int>(
+    "select id from {access.accounts_for_office(office)} where role = 'substitute' order by id"
+  )
+
+  var lines = List<PayLine>()
+  for substitute_id in substitute_ids {
+    covers = matched(office, edit tx, substitute_id, last_day).map(each => each.cover(history))
+    paid = paid_so_far(office, edit tx, substitute_id)
+    for day_number, line in settlement.lines_due(calendar, covers, paid) {
+      day = Date.from_day_number(day_number)
+      lines.push(PayLine {
+        substitute_id,
+        day,
+        is_back_pay: closed_through is some(closed) and day <= closed,
+        minutes: line.workday.minutes,
+        half_days: line.workday.halves,
+        long_term_half_days: line.workday.long_term_halves,
+        earned_cents: line.workday.cents,
+        paid_before_cents: line.paid_before_cents,
+        cents: line.cents,
+      })
+    }
+  }
+
+  lines.sorted_by(line => (line.substitute_id, line.day))
+}
+
+data Matched is Row { teacher_id: Int, school_id: Int, day: Date, minutes: DayMinutes }
+
+// A period is paid only if the teacher, the substitute and the secretary all agree on it.
+fn matched(office: PayOffice, edit tx: Tx, substitute_id: Int, last_day: Date) -> List<Matched> {
+  tx.all<Matched>("""
+    select teacher_id, entry.school_id, day, sum(ends - starts) as minutes
+    from {access.entries_for_office(office)}
+      join {access.absences_for_office(office)} using (teacher_id, day, period)
+    where substitute_id = {substitute_id} and status = 'confirmed' and day <= {last_day}
+    group by teacher_id, entry.school_id, day
+    order by teacher_id, day
+    """)
+}
+
+fn Matched.cover(self, history: [Dated]) -> Cover {
+  dated = rates.in_force(history, @day)
+    else fail error.conflict("There's work to pay from before the first rates.", code: "no_rates")
+  Cover {
+    teacher_id: @teacher_id,
+    school_id: @school_id,
+    day: @day.day_number(),
+    minutes: @minutes,
+    rates: dated.rates,
+  }
+}
+
+data Paid is Row { day: Date, cents: Int }
+
+fn paid_so_far(office: PayOffice, edit tx: Tx, substitute_id: Int) -> Map<Int, Int> {
+  paid = tx.all<Paid>("""
+    select day, sum(cents)::bigint as cents from {access.pay_lines_for_office(office)}
+    where substitute_id = {substitute_id} group by day
+    """)
+  Map.of(paid, each => (Int(each.day.day_number()), each.cents))
+}

@@ -1,0 +1,71 @@
+// The pay office closes payrolls. Each takes the days after the last one, and has back pay for any
+// earlier day whose pay has changed.
+import error
+import json { Json }
+import sql { Row }
+import time { Date }
+import server/db { Tx }
+import server/http { Created }
+import server/row
+import server/verbs { Verbs }
+import ./access { PayOffice }
+import ./inputs { Day }
+import ./pay_lines { PayLine }
+
+pub fn add_routes(edit router: http.Router<Text>) {
+  // A close reads the whole district's history.
+  router.with(http.Options { time_limit: 10m, cpu: 10s, memory: 1 << 30 }, group => {
+    group.change("POST /payrolls", close)
+    group.query("GET /payrolls/:id", show_payroll)
+  })
+}
+
+data Payroll is Json, Row { id: Int, last_day: Date, closed_at: Moment, closed_by: Int }
+
+data Report is Json { total_cents: Int, pay_lines: List<PayLine>, back_pay: List<PayLine> }
+
+fn Report.new(lines: [PayLine]) -> Report {
+  Report {
+    total_cents: lines.sum(line => line.cents),
+    pay_lines: lines.filter(line => not line.is_back_pay),
+    back_pay: lines.filter(line => line.is_back_pay),
+  }
+}
+
+data Closed is Json { payroll: Payroll, report: Report }
+data Closing is Json { last_day: Day }
+data SavedLine is Row { payroll_id: Int, line: PayLine }
+
+// Returns what a close would pay, and saves nothing.
+fn draft(office: PayOffice, edit tx: Tx, last_day: Date) -> Report {
+  closed_through =
+    tx.one<Date>("select last_day from {access.payrolls(office)} order by last_day desc limit 1")
+  if closed_through is some(closed) and last_day <= closed {
+    fail error.conflict("That day is in a closed payroll.", code: "already_closed")
+  }
+
+  Report(pay_lines.due(office, edit tx, closed_through, last_day))
+}
+
+fn close(office: PayOffice, edit tx: Tx, closing: Closing) -> Created<Closed> {
+  inputs.check_not_future(closing.last_day)
+  report = draft(office, edit tx, closing.last_day)
+  payroll = row.required(tx.execute_one<Payroll>("""
+    insert into {access.payrolls(office)} (last_day, closed_by)
+    values ({closing.last_day}, {access.id_of(office.id)}) returning *
+    """))
+
+  lines =
+    (report.pay_lines + report.back_pay).map(line => SavedLine { payroll_id: payroll.id, line })
+  _ = tx.insert_all(access.pay_lines_for_office(office), lines)
+  Created(Closed { payroll, report })
+}
+
+fn show_payroll(office: PayOffice, edit tx: Tx, id: Int) -> Closed {
+  payroll = error.found(tx.find<Payroll>(access.payrolls(office), id))
+  lines = tx.all<PayLine>("""
+    select * from {access.pay_lines_for_office(office)} where payroll_id = {id}
+    order by substitute_id, day
+    """)
+  Closed { payroll, report: Report(lines) }
+}
