@@ -246,3 +246,17 @@ PayLines is tables.Shared { name = "pay_line" }
 pub fn pay_lines_for_office(_: PayOffice) -> sql.Writable<PayLines, sql.Everyone> {
   PayLines.rows()
 }
+
+pub type UncoveredPeriods {}
+UncoveredPeriods is tables.Shared { name = "uncovered_period" }
+
+pub fn uncovered_periods(_: PayOffice) -> sql.Writable<UncoveredPeriods, sql.Everyone> {
+  UncoveredPeriods.rows()
+}
+
+pub type UnsupportedPeriods {}
+UnsupportedPeriods is tables.Shared { name = "unsupported_period" }
+
+pub fn unsupported_periods(_: PayOffice) -> sql.Writable<UnsupportedPeriods, sql.Everyone> {
+  UnsupportedPeriods.rows()
+}

@@ -147,5 +147,30 @@ pub Migrations is db.Schema {
         create index pay_line_by_substitute on pay_line (substitute_id, day, payroll_id)
         """,
     ),
+    // These are copies, since an absence or an entry may be withdrawn after a payroll lists it.
+    db.step(
+      "create_unmatched",
+      """
+        create table uncovered_period (
+          payroll_id bigint not null references payroll,
+          teacher_id bigint not null references account,
+          school_id bigint not null references school,
+          day date not null,
+          period integer not null,
+          primary key (teacher_id, day, period));
+        create index uncovered_by_payroll on uncovered_period (payroll_id);
+        create table unsupported_period (
+          payroll_id bigint not null references payroll,
+          entry_id bigint not null,
+          substitute_id bigint not null references account,
+          teacher_id bigint not null references account,
+          school_id bigint not null references school,
+          day date not null,
+          period integer not null,
+          reason text not null,
+          primary key (entry_id, payroll_id));
+        create index unsupported_by_payroll on unsupported_period (payroll_id)
+        """,
+    ),
   ]
 }

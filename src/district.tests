@@ -118,6 +118,14 @@ pub fn put_rates(first_day: Str, daily_cents: Int, long_term_daily_cents: Int) -
   office().put("/rates/{first_day}", body.finish())
 }
 
+// A day pays $100, or $150 in a run of three days.
+pub fn with_rates(scene: fn()) {
+  with_server(() => {
+    expect put_rates("2026-08-01", 100_00, 150_00).status() == 204
+    scene()
+  })
+}
+
 // The teacher, the substitute and the secretary all do their part. Returns the entries' ids.
 pub fn work(substitute: Person, campus: Campus, day: Str, periods: [Int]) -> List<Int> {
   expect campus.teacher.report(day, periods).status() == 201

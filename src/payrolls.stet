@@ -11,6 +11,7 @@ import server/verbs { Verbs }
 import ./access { PayOffice }
 import ./inputs { Day }
 import ./pay_lines { PayLine }
+import ./unmatched { Uncovered, Unsupported }
 
 pub fn add_routes(edit router: http.Router<Text>) {
   // A close reads the whole district's history.
@@ -22,19 +23,36 @@ pub fn add_routes(edit router: http.Router<Text>) {
 
 data Payroll is Json, Row { id: Int, last_day: Date, closed_at: Moment, closed_by: Int }
 
-data Report is Json { total_cents: Int, pay_lines: List<PayLine>, back_pay: List<PayLine> }
+data Report is Json {
+  total_cents: Int,
+  pay_lines: List<PayLine>,
+  back_pay: List<PayLine>,
+  uncovered: List<Uncovered>,
+  unsupported: List<Unsupported>,
+}
 
-fn Report.new(lines: [PayLine]) -> Report {
+fn Report.new(
+  lines: [PayLine],
+  take uncovered: List<Uncovered>,
+  take unsupported: List<Unsupported>,
+) -> Report {
   Report {
     total_cents: lines.sum(line => line.cents),
     pay_lines: lines.filter(line => not line.is_back_pay),
     back_pay: lines.filter(line => line.is_back_pay),
+    uncovered,
+    unsupported,
   }
 }
 
 data Closed is Json { payroll: Payroll, report: Report }
 data Closing is Json { last_day: Day }
-data SavedLine is Row { payroll_id: Int, line: PayLine }
+data InPayroll<T> { payroll_id: Int, item: T }
+InPayroll<T: Row> is Row
+
+fn Payroll.holding<T: Copy>(self, items: [T]) -> List<InPayroll<T>> {
+  items.map(item => InPayroll { payroll_id: @id, item })
+}
 
 // Returns what a close would pay, and saves nothing.
 fn draft(office: PayOffice, edit tx: Tx, last_day: Date) -> Report {
@@ -44,7 +62,11 @@ fn draft(office: PayOffice, edit tx: Tx, last_day: Date) -> Report {
     fail error.conflict("That day is in a closed payroll.", code: "already_closed")
   }
 
-  Report(pay_lines.due(office, edit tx, closed_through, last_day))
+  Report(
+    pay_lines.due(office, edit tx, closed_through, last_day),
+    unmatched.uncovered(office, edit tx, last_day),
+    unmatched.unsupported(office, edit tx, last_day),
+  )
 }
 
 fn close(office: PayOffice, edit tx: Tx, closing: Closing) -> Created<Closed> {
@@ -55,9 +77,10 @@ fn close(office: PayOffice, edit tx: Tx, closing: Closing) -> Created<Closed> {
     values ({closing.last_day}, {access.id_of(office.id)}) returning *
     """))
 
-  lines =
-    (report.pay_lines + report.back_pay).map(line => SavedLine { payroll_id: payroll.id, line })
-  _ = tx.insert_all(access.pay_lines_for_office(office), lines)
+  lines = report.pay_lines + report.back_pay
+  _ = tx.insert_all(access.pay_lines_for_office(office), payroll.holding(lines))
+  _ = tx.insert_all(access.uncovered_periods(office), payroll.holding(report.uncovered))
+  _ = tx.insert_all(access.unsupported_periods(office), payroll.holding(report.unsupported))
   Created(Closed { payroll, report })
 }
 
@@ -67,5 +90,13 @@ fn show_payroll(office: PayOffice, edit tx: Tx, id: Int) -> Closed {
     select * from {access.pay_lines_for_office(office)} where payroll_id = {id}
     order by substitute_id, day
     """)
-  Closed { payroll, report: Report(lines) }
+  uncovered = tx.all<Uncovered>("""
+    select * from {access.uncovered_periods(office)} where payroll_id = {id}
+    order by day, teacher_id, period
+    """)
+  unsupported = tx.all<Unsupported>("""
+    select * from {access.unsupported_periods(office)} where payroll_id = {id}
+    order by day, teacher_id, substitute_id, period
+    """)
+  Closed { payroll, report: Report(lines, uncovered, unsupported) }
 }

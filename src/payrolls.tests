@@ -1,22 +1,14 @@
 import keys
 import server/scenarios { Reply }
 import ./district {
-  add_elm, add_oak, add_person, close_payroll, declare_holiday, office, put_rates, with_server,
-  work,
+  add_elm, add_oak, add_person, close_payroll, declare_holiday, office, put_rates, with_rates,
+  with_server, work,
 }
 
 with scenarios
 with Keys, keys.KeyChecks = district.fake_keys()
 
 const all_day: [Int] = [1, 2, 3, 4, 5, 6]
-
-// A day pays $100, or $150 in a run of three days.
-fn with_rates(scene: fn()) {
-  with_server(() => {
-    expect put_rates("2026-08-01", 100_00, 150_00).status() == 204
-    scene()
-  })
-}
 
 // Returns the substitute, the day of the month and the dollars of each line in one of a report's
 // lists.

@@ -1,0 +1,112 @@
+// The periods that a close doesn't pay: absences that nobody covered, and entries that lack
+// support.
+import json { Json }
+import sql { Row }
+import time { Date }
+import server/db { Tx }
+import ./access { PayOffice }
+import ./holidays
+import ./matching { Conflict, Entry, Status }
+
+pub data Uncovered { teacher_id: Int, school_id: Int, day: Date, period: Int }
+pub Uncovered is Json
+pub Uncovered is Row
+
+// Returns the absent periods with no confirmed substitute that no payroll has listed yet.
+pub fn uncovered(office: PayOffice, edit tx: Tx, last_day: Date) -> List<Uncovered> {
+  calendar = holidays.load_calendar(edit tx)
+  periods = tx.all<Uncovered>("""
+    select teacher_id, school_id, day, period from {access.absences_for_office(office)}
+    where day <= {last_day}
+      and not exists (
+        select 1 from {access.entries_for_office(office)}
+        where entry.status = 'confirmed' and entry.teacher_id = absence.teacher_id
+          and entry.day = absence.day and entry.period = absence.period)
+      and not exists (
+        select 1 from {access.uncovered_periods(office)} listed
+        where listed.teacher_id = absence.teacher_id
+          and listed.day = absence.day and listed.period = absence.period)
+    order by day, teacher_id, period
+    """)
+
+  // A snow day may have been declared after the absence was reported.
+  periods.filter(each => calendar.is_school_day(each.school_id, each.day.day_number()))
+}
+
+pub type Reason = rejected | no_school | period_taken | two_places | no_absence | unconfirmed
+pub Reason is Json
+pub Reason is Row
+
+// Why an entry isn't paid.
+table reason(
+  status: Status,
+  is_school_day: Bool,
+  conflict: Conflict?,
+  is_reported: Bool,
+) -> Reason {
+  :rejected  | _     | _                   | _     => :rejected
+  :confirmed | _     | _                   | _     => :no_absence
+  :pending   | false | _                   | _     => :no_school
+  :pending   | true  | some(:period_taken) | _     => :period_taken
+  :pending   | true  | some(:two_places)   | _     => :two_places
+  :pending   | true  | none                | false => :no_absence
+  :pending   | true  | none                | true  => :unconfirmed
+}
+
+pub data Unsupported {
+  entry_id: Int,
+  substitute_id: Int,
+  teacher_id: Int,
+  school_id: Int,
+  day: Date,
+  period: Int,
+  reason: Reason,
+}
+
+pub Unsupported is Json
+pub Unsupported is Row
+
+data Unpaid is Row { entry: Entry, is_reported: Bool }
+
+// Returns the entries that aren't paid. Someone may still be owed for one, so every payroll lists
+// it until it's settled. A rejection settles it, and is listed once.
+pub fn unsupported(office: PayOffice, edit tx: Tx, last_day: Date) -> List<Unsupported> {
+  calendar = holidays.load_calendar(edit tx)
+  unpaid = tx.all<Unpaid>("""
+    select entry.*, absence.id is not null as is_reported
+    from {access.entries_for_office(office)}
+      left join {access.absences_for_office(office)} using (teacher_id, day, period)
+    where day <= {last_day} and (status <> 'confirmed' or absence.id is null)
+      and not exists (
+        select 1 from {access.unsupported_periods(office)} listed
+        where listed.entry_id = entry.id and listed.reason = 'rejected' and entry.status = 'rejected')
+    order by day, teacher_id, substitute_id, period
+    """)
+
+  var periods = List<Unsupported>()
+  for timesheet in unpaid.chunks_by(
+    each => (each.entry.day, each.entry.teacher_id, each.entry.substitute_id)
+  ) {
+    confirmed = access.confirmed_near(edit tx, timesheet[0].entry)
+    for each in timesheet {
+      entry = each.entry
+      is_school_day = calendar.is_school_day(entry.school_id, entry.day.day_number())
+      periods.push(Unsupported {
+        entry_id: entry.id,
+        substitute_id: entry.substitute_id,
+        teacher_id: entry.teacher_id,
+        school_id: entry.school_id,
+        day: entry.day,
+        period: entry.period,
+        reason: reason(
+          entry.status,
+          is_school_day,
+          matching.conflict(entry, confirmed),
+          each.is_reported,
+        ),
+      })
+    }
+  }
+
+  periods
+}

@@ -1,0 +1,79 @@
+import keys
+import server/scenarios { Reply }
+import ./district {
+  add_elm, add_oak, add_person, claim_periods, close_payroll, declare_holiday, office, with_rates,
+  work,
+}
+
+with scenarios
+with Keys, keys.KeyChecks = district.fake_keys()
+
+const monday: Str = "2027-02-01"
+
+fn uncovered_in(closed: Reply) -> List<Int> {
+  json.decode<List<Uncovered>>(closed.json_at("report.uncovered")).map(each => each.period)
+}
+
+fn unsupported_in(closed: Reply) -> List<(Int, Reason)> {
+  periods = json.decode<List<Unsupported>>(closed.json_at("report.unsupported"))
+  periods.map(each => (each.entry_id, each.reason))
+}
+
+test "an uncovered period is listed once, unless it's a holiday or after the close" {
+  with_rates(() => {
+    (oak, ann) = (add_oak(), add_person("ann", :substitute))
+    _ = work(ann, oak, monday, [1])
+    for (day, period) in [(monday, 2), ("2027-02-02", 3), ("2027-02-08", 4)] {
+      _ = oak.teacher.report(day, [period])
+    }
+
+    _ = declare_holiday("2027-02-02", "2027-02-02")
+    expect uncovered_in(close_payroll("2027-02-05")) == [2]
+    _ = oak.teacher.report(monday, [5])
+    expect uncovered_in(close_payroll("2027-02-12")) == [5, 4]
+  })
+}
+
+test "an unsupported period says why, and isn't paid" {
+  with_rates(() => {
+    (oak, elm) = (add_oak(), add_elm())
+    (ann, bo) = (add_person("ann", :substitute), add_person("bo", :substitute))
+    _ = work(ann, oak, monday, [3])
+    _ = oak.teacher.report(monday, [1, 2])
+    bos = claim_periods(bo, oak.teacher, monday, [1, 2, 3, 4, 5])
+    elsewhere = claim_periods(ann, elm.teacher, monday, [1])
+    snowed_out = claim_periods(bo, oak.teacher, "2027-02-02", [1])
+    _ = oak.secretary.reject([bos[1]])
+    _ = oak.secretary.confirm([bos[4]])
+    _ = declare_holiday("2027-02-02", "2027-02-02")
+
+    closed = close_payroll("2027-02-05")
+    expect unsupported_in(closed) == [
+      (bos[0], :unconfirmed),
+      (bos[1], :rejected),
+      (bos[2], :period_taken),
+      (bos[3], :no_absence),
+      (bos[4], :no_absence),
+      (elsewhere[0], :two_places),
+      (snowed_out[0], :no_school),
+    ]
+    expect uncovered_in(closed) == [1, 2] and closed.int_at("report.total_cents") == 50_00
+    expect office().get("/payrolls/{closed.int_at("payroll.id")}").body == closed.body
+  })
+}
+
+test "an entry is listed until it's settled, and a late absence pays it" {
+  with_rates(() => {
+    (oak, ann) = (add_oak(), add_person("ann", :substitute))
+    ids = claim_periods(ann, oak.teacher, monday, [1, 2])
+    _ = oak.secretary.confirm([ids[0]])
+    expect unsupported_in(close_payroll("2027-02-05")).size == 2
+    _ = oak.secretary.reject([ids[1]])
+    expect unsupported_in(close_payroll("2027-02-12"))
+      == [(ids[0], :no_absence), (ids[1], :rejected)]
+
+    _ = oak.teacher.report(monday, [1])
+    closed = close_payroll("2027-02-19")
+    expect unsupported_in(closed).is_empty() and closed.int_at("report.back_pay.0.cents") == 50_00
+  })
+}
