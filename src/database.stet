@@ -1,5 +1,6 @@
 // The tables, and the rules that the database itself enforces.
 import server/db
+import server/db_rules
 import server/idempotency_sql
 
 pub type Migrations {}
@@ -172,5 +173,28 @@ pub Migrations is db.Schema {
         create index unsupported_by_payroll on unsupported_period (payroll_id)
         """,
     ),
+    // A closed payroll never changes. Each of its rows records the transaction that added it, which
+    // has to be the one that closed it.
+    db.step(
+      "add_closing_transaction",
+      """
+        alter table payroll add column closed_in xid8 not null default pg_current_xact_id(),
+          add unique (id, closed_in);
+        alter table pay_line add column added_in xid8 not null default pg_current_xact_id(),
+          add foreign key (payroll_id, added_in) references payroll (id, closed_in);
+        alter table uncovered_period add column added_in xid8 not null default pg_current_xact_id(),
+          add foreign key (payroll_id, added_in) references payroll (id, closed_in);
+        alter table unsupported_period add column added_in xid8 not null default pg_current_xact_id(),
+          add foreign key (payroll_id, added_in) references payroll (id, closed_in)
+        """,
+    ),
+    db_rules.on_update("payroll_is_final", "payroll", "false"),
+    db_rules.on_delete("payroll_is_kept", "payroll", "false"),
+    db_rules.on_update("pay_line_is_final", "pay_line", "false"),
+    db_rules.on_delete("pay_line_is_kept", "pay_line", "false"),
+    db_rules.on_update("uncovered_is_final", "uncovered_period", "false"),
+    db_rules.on_delete("uncovered_is_kept", "uncovered_period", "false"),
+    db_rules.on_update("unsupported_is_final", "unsupported_period", "false"),
+    db_rules.on_delete("unsupported_is_kept", "unsupported_period", "false"),
   ]
 }
