@@ -243,6 +243,14 @@ pub fn payrolls(_: PayOffice) -> sql.Writable<Payrolls, sql.Everyone> { Payrolls
 pub type PayLines {}
 PayLines is tables.Shared { name = "pay_line" }
 
+pub fn visible_pay_lines(user: User) -> sql.Rows<PayLines> {
+  PayLines.rows().read_only().where(match user.role {
+    :substitute => "substitute_id = {user.id}"
+    :teacher | :secretary => "false"
+    :pay_office => "true"
+  })
+}
+
 pub fn pay_lines_for_office(_: PayOffice) -> sql.Writable<PayLines, sql.Everyone> {
   PayLines.rows()
 }

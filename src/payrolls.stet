@@ -4,12 +4,12 @@ import error
 import json { Json }
 import sql { Row }
 import time { Date }
-import server/db { Tx }
+import server/db { Page, Tx }
 import server/http { Created }
 import server/row
 import server/verbs { Verbs }
-import ./access { PayOffice }
-import ./inputs { Day }
+import ./access { PayOffice, User }
+import ./inputs { Day, DayFilter, Paging }
 import ./pay_lines { PayLine }
 import ./unmatched { Uncovered, Unsupported }
 
@@ -17,20 +17,28 @@ pub fn add_routes(edit router: http.Router<Text>) {
   // A close reads the whole district's history.
   router.with(http.Options { time_limit: 10m, cpu: 10s, memory: 1 << 30 }, group => {
     group.change("POST /payrolls", close)
+    group.query("GET /payrolls/preview", preview)
     group.query("GET /payrolls/:id", show_payroll)
   })
+
+  router.read("GET /payrolls", list_payrolls)
+  router.read("GET /pay-lines", list_pay_lines)
 }
 
 data Payroll is Json, Row { id: Int, last_day: Date, closed_at: Moment, closed_by: Int }
 
+data Total is Json { substitute_id: Int, cents: Int }
+
 data Report is Json {
   total_cents: Int,
+  totals: List<Total>,
   pay_lines: List<PayLine>,
   back_pay: List<PayLine>,
   uncovered: List<Uncovered>,
   unsupported: List<Unsupported>,
 }
 
+// The lines are in order of substitute.
 fn Report.new(
   lines: [PayLine],
   take uncovered: List<Uncovered>,
@@ -38,6 +46,9 @@ fn Report.new(
 ) -> Report {
   Report {
     total_cents: lines.sum(line => line.cents),
+    totals: lines.chunks_by(line => line.substitute_id).map(theirs => {
+      Total { substitute_id: theirs[0].substitute_id, cents: theirs.sum(line => line.cents) }
+    }),
     pay_lines: lines.filter(line => not line.is_back_pay),
     back_pay: lines.filter(line => line.is_back_pay),
     uncovered,
@@ -67,6 +78,12 @@ fn draft(office: PayOffice, edit tx: Tx, last_day: Date) -> Report {
     unmatched.uncovered(office, edit tx, last_day),
     unmatched.unsupported(office, edit tx, last_day),
   )
+}
+
+data Previewed is http.Query { last_day: Day }
+
+fn preview(office: PayOffice, edit tx: Tx, wanted: Previewed) -> Report {
+  draft(office, edit tx, wanted.last_day)
 }
 
 fn close(office: PayOffice, edit tx: Tx, closing: Closing) -> Created<Closed> {
@@ -99,4 +116,22 @@ fn show_payroll(office: PayOffice, edit tx: Tx, id: Int) -> Closed {
     order by day, teacher_id, substitute_id, period
     """)
   Closed { payroll, report: Report(lines, uncovered, unsupported) }
+}
+
+fn list_payrolls(office: PayOffice, paging: Paging) -> Page<Payroll> {
+  db.page<Payroll>(access.payrolls(office), "id", paging.page())
+}
+
+data ListedLine is Json, Row { payroll_id: Int, line: PayLine }
+data LineFilter is http.Query { substitute_id: Int? = none }
+
+fn list_pay_lines(
+  user: User,
+  days: DayFilter,
+  filter: LineFilter,
+  paging: Paging,
+) -> Page<ListedLine> {
+  var rows = days.narrow(access.visible_pay_lines(user))
+  if filter.substitute_id is some(id) { rows = rows.where("substitute_id = {id}") }
+  db.page<ListedLine>(rows, "substitute_id, day, payroll_id", paging.page())
 }

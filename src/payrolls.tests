@@ -97,6 +97,42 @@ test "a payroll ends after the last one, on a day that has come" {
   })
 }
 
+test "a preview shows what the close will, and saves nothing" {
+  with_rates(() => {
+    (oak, ann, bo) = (add_oak(), add_person("ann", :substitute), add_person("bo", :substitute))
+    _ = close_payroll("2027-02-01")
+    for (who, day) in [(ann, "2027-02-01"), (bo, "2027-02-02"), (ann, "2027-02-03")] {
+      _ = work(who, oak, day, all_day)
+    }
+
+    _ = oak.teacher.report("2027-02-04", [1])
+    shown = office().get("/payrolls/preview?last_day=2027-02-05")
+    expect json.decode<List<Total>>(shown.json_at("totals")) == [
+      Total { substitute_id: ann.id, cents: 200_00 },
+      Total { substitute_id: bo.id, cents: 100_00 },
+    ]
+    expect office().get("/payrolls").int_at("items.size") == 1
+    expect close_payroll("2027-02-05").json_at("report") == shown.body
+  })
+}
+
+test "only the pay office and the substitute see a pay line" {
+  with_rates(() => {
+    (oak, ann, bo) = (add_oak(), add_person("ann", :substitute), add_person("bo", :substitute))
+    _ = work(ann, oak, "2027-02-01", all_day)
+    id = close_payroll("2027-02-05").int_at("payroll.id")
+    for client in [ann.client, office()] {
+      expect client.get("/pay-lines").int_at("items.0.line.cents") == 100_00
+    }
+
+    for other in [bo, oak.teacher, oak.secretary] {
+      expect other.client.get("/pay-lines?substitute_id={ann.id}").int_at("items.size") == 0
+      expect other.client.get("/payrolls/{id}").status() == 403
+      expect other.client.get("/payrolls/preview?last_day=2027-02-12").status() == 403
+    }
+  })
+}
+
 fn total_paid() -> List<List<Text?>> { test_db.rows("select sum(cents) from pay_line") }
 
 test "the database itself refuses any change to a closed payroll" {
