@@ -57,7 +57,7 @@ pub fn put_schedule(school_id: Int, first_day: Str, times: [(Str, Str)]) -> Repl
 
 pub data Campus { id: Int, teacher: Person, secretary: Person }
 
-fn add_campus(name: Str, times: [(Str, Str)]) -> Campus {
+pub fn add_campus(name: Str, times: [(Str, Str)]) -> Campus {
   id = add_school(name)
   expect put_schedule(id, "2026-08-01", times).status() == 204
   Campus {

@@ -1,0 +1,50 @@
+// Tests of the whole service. Each module's own are beside it.
+import keys
+import server/access_test { Customer }
+import server/scenarios
+import ./district {
+  add_elm, add_oak, add_person, claim_periods, close_payroll, declare_holiday, office, with_rates,
+  work,
+}
+
+with scenarios
+with Keys, keys.KeyChecks = district.fake_keys()
+
+// A school, with its teacher and secretary, and a substitute who only works there.
+fn set_up_school(name: Str) -> Customer {
+  campus = district.add_campus(name, [("08:00", "09:00"), ("09:00", "10:00"), ("10:00", "11:00")])
+  substitute = add_person("{name}-substitute", :substitute)
+  _ = campus.teacher.report("2027-02-01", [1, 2, 3])
+  ids = claim_periods(substitute, campus.teacher, "2027-02-01", [1, 2, 3])
+  _ = campus.secretary.confirm(ids[2..])
+  _ = campus.secretary.reject(ids[1..2])
+  _ = close_payroll("2027-02-{(10 + campus.id).zero_pad(2)}")
+  Customer {
+    people: [campus.secretary.client, campus.teacher.client, substitute.client],
+    staff: [office()],
+    staff_only: [
+      "POST /schools",
+      "PUT /schools/*",
+      "POST DELETE /accounts/*",
+      "POST DELETE /holidays/*",
+      "PUT DELETE /rates/*",
+      "/payrolls/*",
+    ],
+  }
+}
+
+// This finds each route by itself, and fails if one school's people can see or change another's.
+test "each route keeps schools and substitutes apart" {
+  set_time_limit(10m)
+  access_test.run(with_rates, set_up_school, [
+    :shared_reply("GET /schools"),
+    :shared_reply("GET /accounts"),
+    :shared_reply("GET /holidays"),
+    :shared("GET /schools/:school_id/schedules/:day"),
+    :shared_input("POST /timesheets", "teacher_id"),
+
+    // A date is nobody's id, even if only one customer's payroll ends on it.
+    :shared_input("/*", "first_day"),
+    :shared_input("/*", "last_day"),
+  ])
+}
