@@ -19,9 +19,11 @@ fn set_up_school(name: Str) -> Customer {
   _ = campus.secretary.confirm(ids[2..])
   _ = campus.secretary.reject(ids[1..2])
   _ = close_payroll("2027-02-{(10 + campus.id).zero_pad(2)}")
+  _ = district.put_rates("2027-03-01", 1, 1)
+  _ = office().delete("/rates/2027-03-01")
   Customer {
     people: [campus.secretary.client, campus.teacher.client, substitute.client],
-    staff: [office()],
+    staff: [add_person("{name}-clerk", :pay_office).client],
     staff_only: [
       "POST /schools",
       "PUT /schools/*",
