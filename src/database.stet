@@ -196,5 +196,9 @@ pub Migrations is db.Schema {
     db_rules.on_delete("uncovered_is_kept", "uncovered_period", "false"),
     db_rules.on_update("unsupported_is_final", "unsupported_period", "false"),
     db_rules.on_delete("unsupported_is_kept", "unsupported_period", "false"),
+    db.step(
+      "index_pending_entries",
+      "create index pending_by_substitute on entry (substitute_id) where status = 'pending'",
+    ),
   ]
 }

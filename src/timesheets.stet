@@ -5,6 +5,7 @@ import sql { Row }
 import time { Date }
 import server/db { Page, Tx }
 import server/http { Created }
+import server/row
 import server/verbs { Verbs }
 import ./access { Substitute, User }
 import ./holidays
@@ -51,7 +52,21 @@ fn submit(substitute: Substitute, edit tx: Tx, new: Timesheet) -> Created<Submit
       """))
   }
 
+  check_quota(substitute, edit tx)
   Created(Submitted { entries })
+}
+
+// Every close lists every pending entry, so one substitute mustn't be able to pile them up. This is
+// a few years of full-time work.
+const max_pending = 5_000
+
+fn check_quota(substitute: Substitute, edit tx: Tx) {
+  pending = row.required(
+    tx.one<Int>("select count(*) from {access.own_entries(substitute)} where status = 'pending'")
+  )
+  if pending > max_pending {
+    fail error.conflict("At most {max_pending} of your entries can be pending.", code: "over_quota")
+  }
 }
 
 data StatusFilter is http.Query { status: Status? = none }

@@ -1,5 +1,7 @@
 import keys
+import server/db
 import server/scenarios
+import server/test_db
 import ./district { add_oak, add_person, declare_holiday, hand_in, with_server }
 
 with scenarios
@@ -31,5 +33,21 @@ test "a timesheet is a substitute's, for a teacher's periods on a school day tha
     expect hand_in(ann, oak.teacher, "2027-02-15", [1]).text_at("code") == "no_school"
     expect hand_in(ann, oak.teacher, "2027-03-02", [1]).text_at("code") == "future_day"
     expect hand_in(ann, oak.teacher, "2027-03-01", [1]).status() == 201
+  })
+}
+
+test "a substitute can have 5,000 entries pending" {
+  with_server(() => {
+    (oak, ann) = (add_oak(), add_person("ann", :substitute))
+    with db.Pool = db.new_pool(), db.Db = test_db.of_scene() {
+      _ = db.execute("""
+        insert into entry (substitute_id, teacher_id, school_id, day, period, starts, ends)
+        select {ann.id}, {oak.teacher.id}, {oak.id}, date '2001-01-01' + n, 1, 480, 540
+        from generate_series(1, 4999) n
+        """)
+    }
+
+    expect hand_in(ann, oak.teacher, "2027-02-12", [1, 2]).text_at("code") == "over_quota"
+    expect hand_in(ann, oak.teacher, "2027-02-12", [1]).int_at("entries.size") == 1
   })
 }
