@@ -1,0 +1,109 @@
+#!/usr/bin/env python3
+"""Times the closes of a large district, while its staff go on working.
+
+It has 100 schools, 5,000 teachers and 1,000 substitutes, with three years of history. It needs psql
+and an empty database, so from the project's top, after a build:
+
+    DATA=$(mktemp -d) kit/bin/with-database slow/large-district.py tmp/main
+"""
+import collections, json, os, subprocess, sys, threading, time, urllib.error, urllib.request
+
+OFFICE = "the admin token for this script"
+PORT = os.environ.get("PORT", "8099")
+
+# On each weekday, 250 substitutes are at work. They change teachers every two weeks, and a day in
+# twelve is missed, so some runs are long-term and some aren't.
+HISTORY = """
+insert into school (name) select 'school ' || n from generate_series(1, 100) n;
+insert into bell select id, '2022-01-01', n, 420 + 60 * n, 475 + 60 * n from school, generate_series(1, 6) n;
+insert into account (name, role, school_id) select 'teacher', 'teacher', 1 + n % 100 from generate_series(2, 5001) n;
+insert into account (name, role) select 'substitute', 'substitute' from generate_series(1, 1000);
+insert into rates values ('2022-01-01', 12000, 18000, 240, 10);
+create temp table job as
+  select date '2022-01-03' + d as day, 2 + (d / 14 * 250 + n) % 5000 as teacher_id,
+    5002 + (d / 14 * 250 + n) % 1000 as substitute_id, period, d + n as mix
+  from generate_series(0, 1091) d, generate_series(0, 249) n, generate_series(1, 6) period
+  where d % 7 < 5;
+insert into absence (teacher_id, school_id, day, period, reported_by)
+  select teacher_id, 1 + teacher_id % 100, day, period, teacher_id from job;
+insert into entry (substitute_id, teacher_id, school_id, day, period, starts, ends, status)
+  select substitute_id, teacher_id, 1 + teacher_id % 100, day, period, 420 + 60 * period,
+    475 + 60 * period, case when day >= '2024-12-16' and mix % 2 = 0 then 'pending' else 'confirmed' end
+  from job where mix % 12 <> 1;
+analyze account, absence, entry
+"""
+
+
+def call(token, method, path, body=None):
+    request = urllib.request.Request(
+        f"http://127.0.0.1:{PORT}{path}", json.dumps(body).encode() if body else None, method=method,
+        headers={"authorization": "Bearer " + token, "content-type": "application/json"})
+    try:
+        reply = urllib.request.urlopen(request, timeout=700)
+    except urllib.error.HTTPError as refusal:
+        reply = refusal
+    return reply.status, json.loads(reply.read() or "null")
+
+
+def timed(method, path, body=None):
+    began = time.time()
+    status, reply = call(OFFICE, method, path, body)
+    assert status in (200, 201), (path, status, reply)
+    report = reply.get("report", reply)
+    sizes = {name: len(value) for name, value in report.items() if isinstance(value, list)}
+    print(f"{method} {path}: {time.time() - began:.2f} s, {sizes}", flush=True)
+    return reply
+
+
+def keep_working(n, stop, statuses):
+    token_of = lambda id: call(OFFICE, "POST", f"/accounts/{id}/token")[1]["token"]
+    account = {"name": "secretary", "role": "secretary", "school_id": 1 + n}
+    secretary = token_of(call(OFFICE, "POST", "/accounts", account)[1]["id"])
+    substitute = token_of(5002 + n)
+    timesheet = {"teacher_id": 100 + n, "day": "2025-01-06", "periods": [1, 2, 3]}
+    ids = [entry["id"] for entry in call(substitute, "POST", "/timesheets", timesheet)[1]["entries"]]
+    while not stop.wait(0.05):
+        for decision in ("confirm", "reject"):
+            statuses[call(secretary, "POST", "/entries/" + decision, {"entry_ids": ids})[0]] += 1
+
+
+def run():
+    subprocess.run(["psql", "-q1", "-v", "ON_ERROR_STOP=1", os.environ["DATABASE_URL"]],
+                   input=HISTORY, text=True, check=True)
+    first = timed("POST", "/payrolls", {"last_day": "2024-12-13"})
+    assert timed("GET", f"/payrolls/{first['payroll']['id']}") == first
+    timed("GET", "/payrolls/preview?last_day=2024-12-31")
+    for path in ("/entries?status=pending", "/absences", "/pay-lines?first_day=2024-12-01"):
+        timed("GET", path)
+
+    stop, statuses = threading.Event(), collections.Counter()
+    staff = [threading.Thread(target=keep_working, args=(n, stop, statuses)) for n in range(4)]
+    for each in staff:
+        each.start()
+    try:
+        time.sleep(2)
+        timed("POST", "/payrolls", {"last_day": "2024-12-31"})
+        timed("POST", "/payrolls", {"last_day": "2025-01-15"})
+    finally:
+        stop.set()
+        for each in staff:
+            each.join()
+    print("the secretaries' replies meanwhile:", dict(statuses))
+    assert set(statuses) == {204}
+
+
+with open(os.path.join(os.environ.get("DATA", "."), "server.log"), "w") as log:
+    server = subprocess.Popen(
+        [sys.argv[1]], env={**os.environ, "ADMIN_TOKEN": OFFICE, "PORT": PORT}, stderr=log)
+    try:
+        for _ in range(100):
+            try:
+                call(OFFICE, "GET", "/schools")
+                break
+            except OSError:
+                time.sleep(0.1)
+        run()
+        print(*(line for line in open(f"/proc/{server.pid}/status") if line.startswith("VmHWM")))
+    finally:
+        server.terminate()
+        server.wait()

@@ -1,0 +1,97 @@
+#!/usr/bin/env python3
+"""Sends the built program its largest requests, and races real confirmations."""
+import json, os, subprocess, time, urllib.error, urllib.request
+from concurrent.futures import ThreadPoolExecutor
+
+OFFICE = "the admin token for this script"
+
+
+def call(token, method, path, body=None):
+    request = urllib.request.Request(
+        os.environ["URL"] + path, json.dumps(body).encode() if body else None, method=method,
+        headers={"authorization": "Bearer " + token, "content-type": "application/json"})
+    try:
+        reply = urllib.request.urlopen(request, timeout=120)
+    except urllib.error.HTTPError as refusal:
+        reply = refusal
+    return reply.status, json.loads(reply.read() or "null")
+
+
+def ok(*request):
+    status, body = call(*request)
+    assert status in (200, 201, 204), (request[1:3], status, body)
+    return body
+
+
+def add_person(role, **rest):
+    id = ok(OFFICE, "POST", "/accounts", {"name": "x" * 200, "role": role, **rest})["id"]
+    return id, ok(OFFICE, "POST", f"/accounts/{id}/token")["token"]
+
+
+def wait_until_up():
+    for _ in range(600):
+        try:
+            return urllib.request.urlopen(os.environ["URL"] + "/healthz")
+        except OSError:
+            time.sleep(0.1)
+    raise SystemExit("the server didn't start")
+
+
+def run():
+    school = ok(OFFICE, "POST", "/schools", {"name": "Oak"})["id"]
+    clock = lambda minute: f"{minute // 60:02}:{minute % 60:02}"
+    periods = list(range(31))
+    ok(OFFICE, "PUT", f"/schools/{school}/schedules/2024-01-01", {"periods": [
+        {"period": n, "starts": clock(46 * n), "ends": clock(46 * n + 46)} for n in periods]})
+    rates = {"daily_cents": 99_999_999, "long_term_daily_cents": 100_000_000,
+             "full_day_minutes": 1426, "long_term_days": 262}
+    ok(OFFICE, "PUT", "/rates/2024-01-01", rates)
+    teacher_id, teacher = add_person("teacher", school_id=school)
+    _, secretary = add_person("secretary", school_id=school)
+    substitutes = [add_person("substitute")[1] for _ in range(8)]
+
+    def hand_in(substitute, day):
+        timesheet = {"teacher_id": teacher_id, "day": day, "periods": periods}
+        return [entry["id"] for entry in ok(substitute, "POST", "/timesheets", timesheet)["entries"]]
+
+    # A leap year's leave, with every period of its 262 weekdays.
+    leave = ok(teacher, "POST", "/absences", {"first_day": "2024-01-01", "last_day": "2024-12-31"})
+    assert len(leave["absences"]) == 262 * 31
+    days = sorted({absence["day"] for absence in leave["absences"]})
+    late = days.pop(100)
+    ids = []
+    for day in days:
+        ids += hand_in(substitutes[0], day)
+        if len(ids) >= 500 or day == days[-1]:
+            ok(secretary, "POST", "/entries/confirm", {"entry_ids": ids[:500]})
+            ids = ids[500:]
+    assert not ids
+
+    first = ok(OFFICE, "POST", "/payrolls", {"last_day": "2024-12-31"})
+    assert first["report"]["total_cents"] == 261 * 99_999_999
+    assert len(first["report"]["uncovered"]) == 31
+
+    # Everyone claims the missing day, and all are confirmed at once.
+    rivals = [hand_in(substitute, late) for substitute in substitutes]
+    confirm = lambda ids: call(secretary, "POST", "/entries/confirm", {"entry_ids": ids})[0]
+    with ThreadPoolExecutor(8) as pool:
+        statuses = sorted(pool.map(confirm, rivals))
+    assert statuses == [204] + [409] * 7, statuses
+
+    # It goes to the one who worked the other days, and completes their run.
+    ok(secretary, "POST", "/entries/reject", {"entry_ids": sum(rivals[1:], [])})
+    assert confirm(rivals[0]) == 204
+    second = ok(OFFICE, "POST", "/payrolls", {"last_day": "2025-01-31"})["report"]
+    assert len(second["back_pay"]) == 262 and second["total_cents"] == 100_000_000 + 261
+    assert ok(OFFICE, "GET", f"/payrolls/{first['payroll']['id']}") == first
+
+
+with open("server.log", "w") as log:
+    server = subprocess.Popen(
+        [os.environ["PROGRAM"]], env={**os.environ, "ADMIN_TOKEN": OFFICE}, stderr=log)
+    try:
+        wait_until_up()
+        run()
+    finally:
+        server.terminate()
+        server.wait()
