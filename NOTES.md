@@ -29,3 +29,32 @@ service does today.
 5. After each close, I've been paid exactly what I've earned so far, however late my timesheets were.
 6. A closed payroll never changes.
 7. Only the pay office and I can see my pay, and a secretary decides only for their own school.
+
+## Other rules
+
+- School days are Monday to Friday, apart from holidays. A run only crosses the summer if that's
+  listed as a holiday. A holiday doesn't count toward a run's length.
+- A run becomes long-term on a day when its length reaches the `long_term_days` in force that day.
+  A close only counts the days up to its own last day.
+- Each day is paid at its own day's rates. A half day is half of the daily rate, and a day's pay is
+  rounded up to the cent. The long-term rate can't be below the daily one.
+- Rates, schedules and holidays may be corrected for past days. The next payroll has the difference,
+  up or down, as back pay.
+- A close is refused while there's work to pay from before the first rates.
+- A close's last day is after the previous close's. Neither it nor a timesheet's day may be later than
+  today, in UTC.
+- A teacher or a secretary belongs to one school. Someone who moves gets a new account, and a run
+  doesn't carry over to it.
+- An absence, a timesheet or a confirmation may come after its day is closed. The absence may come
+  last of the three.
+- Reporting or claiming a period a second time adds nothing. A leave skips its days with no school.
+- Nothing can be claimed or confirmed for a day with no school.
+- While an entry is confirmed, its absence can't be withdrawn, and its day can't become a holiday.
+- A substitute can only withdraw a pending entry. A secretary can reverse any decision.
+- A schedule is refused if it leaves out a period that has an entry, or would put a confirmed
+  substitute in two places.
+- An uncovered period is listed once, by the first close that finds it with no confirmed substitute.
+  A rejected entry is listed once too. Any other unpaid entry is listed by every close.
+- ADMIN_TOKEN can only be revoked by changing the setting.
+- Limits: dates from the year 2000, 366 days in a leave or a holiday, periods numbered 0 to 30, daily
+  rates up to $1,000,000, `long_term_days` up to 1,000, and 5,000 pending entries for a substitute.
