@@ -17,10 +17,6 @@ pub fn Calendar.new(holidays: [Holiday]) -> Calendar {
 
   var closed = Set<(Int?, Int)>()
   for at, holiday in holidays {
-    invariant every id: Int?, day: Int {
-      closed.has((id, day)) == is_listed(holidays[..at], id, day)
-    }
-
     for next in holiday.first_day..holiday.last_day + 1 {
       invariant every id: Int?, day: Int {
         closed.has((id, day))
