@@ -74,8 +74,9 @@ A report has `totals` by substitute, `pay_lines` for its own days, `back_pay` fo
   or this one is confirmed for any of the same minutes.
 - A day is long-term exactly when its run gets long enough, and then so is each day of that run. Only a
   missed school day breaks a run, and a holiday is never a school day.
-- A date pays at most one long-term day, and any work pays at least half an ordinary day. More
-  minutes, or more of them long-term, never pay less.
+- A date pays at most one long-term day, and any work pays at least half an ordinary day. A full day
+  that's all ordinary, or all long-term, pays exactly that rate. More minutes, or more of them long-
+  term, never pay less.
 - A close's lines, added to what was paid before, come to exactly what each date is priced at, and to
   nothing for a date with no work.
 - The rates found for a day are the latest that had started by then.
@@ -84,9 +85,10 @@ A report has `totals` by substitute, `pay_lines` for its own days, `back_pay` fo
 for two places at once, and a closed payroll's rows can't be changed, deleted or added to.
 
 **Only tested:** the SQL that matches entries to absences and that loads and saves all of the above,
-which days are weekends, adding up a date's minutes, the exact price of half and mixed days, the
-uncovered and unsupported lists, and who may see and do what. Generated histories are compared with
-plain models, and other tests race confirmations and closes, and crash the server during a close.
+that the other weekdays are school days, adding up a date's minutes, the exact price of half and
+mixed days, the uncovered and unsupported lists, and who may see and do what. Generated histories
+are compared with plain models, and other tests race confirmations and closes, and crash the server
+during a close.
 
 A close reads the district's whole history. With 5,000 teachers and three years of it (1.2 million
 absent periods), one takes about 13 seconds and under 100 MB. slow/large-district.py measures that.

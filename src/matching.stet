@@ -58,6 +58,13 @@ pub fn conflict(entry: Entry, confirmed: [Entry]) -> Conflict? {
     }
   }
 
+  // Nobody is turned away from a period that's free.
+  claim if result is some(:period_taken) {
+    any other in confirmed {
+      (other.teacher_id, other.day, other.period) == (entry.teacher_id, entry.day, entry.period)
+    }
+  }
+
   if confirmed.any(other => is_same_period(entry, other)) { return :period_taken }
   if confirmed.any(other => is_in_two_places(entry, other)) { return :two_places }
   none
