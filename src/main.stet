@@ -8,17 +8,17 @@ import system
 import server/config
 import server/db { Db, Tx }
 import server/http
+import ./absences
 import ./access { Role }
+import ./accounts
 import ./database
+import ./decisions
+import ./holidays
 import ./payrolls
 import ./rate_history
-import ./decisions
-import ./timesheets
-import ./absences
 import ./schedules
-import ./holidays
-import ./accounts
 import ./schools
+import ./timesheets
 
 fn add_routes(edit router: http.Router<Text>) {
   schools.add_routes(edit router)
@@ -54,8 +54,7 @@ fn main() {
   opened.migrate<database.Migrations>()
 
   // Up to four cores serve requests. They share what's created above, and the database's
-  // connections. Each has its own copy of anything that's created inside this call
-  // (`stet doc SERVICE.cores`).
+  // connections. Each has its own copy of anything that's created inside this call.
   cores.each(config.core_count(port), _ => {
     with Db = opened {
       http.serve(
