@@ -15,9 +15,35 @@ fn halves_for(minutes: Int, rates: Rates) -> Halves {
   if minutes >= rates.full_day_minutes { 2 } else if minutes > 0 { 1 } else { 0 }
 }
 
+// What each kind of day pays. Half a cent is rounded up.
+pub spec fn cents_for(minutes: Int, long_term_minutes: Int, rates: Rates) -> Int {
+  if minutes == 0 { return 0 }
+  if minutes < rates.full_day_minutes {
+    rate = if long_term_minutes == 0 { rates.daily_cents } else { rates.long_term_daily_cents }
+    return (rate + 1) / 2
+  }
+
+  if long_term_minutes == 0 { return rates.daily_cents }
+  if long_term_minutes >= rates.full_day_minutes { return rates.long_term_daily_cents }
+  (rates.daily_cents + rates.long_term_daily_cents + 1) / 2
+}
+
+spec fn make_halves(minutes: Int, halves: Int, rates: Rates) -> Bool {
+  (halves == 0) == (minutes == 0) and (halves == 2) == (minutes >= rates.full_day_minutes)
+}
+
+// Whether `workday` is right in every field, for this many minutes.
+spec fn is_priced(workday: Workday, minutes: Int, long_term_minutes: Int, rates: Rates) -> Bool {
+  workday.minutes == minutes
+    and make_halves(minutes, workday.halves, rates)
+    and make_halves(long_term_minutes, workday.long_term_halves, rates)
+    and workday.cents == cents_for(minutes, long_term_minutes, rates)
+}
+
 // Each half is paid half of its daily rate, and half a cent is rounded up.
 pub fn price(minutes: Int, long_term_minutes: Int, rates: Rates) -> Workday {
   require 0 <= long_term_minutes <= minutes
+  claim is_priced(result, minutes, long_term_minutes, rates)
 
   // No date pays more than one long-term day, and any work pays at least half an ordinary one.
   claim 0 <= result.cents <= rates.long_term_daily_cents
@@ -49,8 +75,21 @@ pub proof fn more_never_pays_less(
   claim price(minutes, long_term, rates).cents <= price(more_minutes, more_long_term, rates).cents
 }
 
+// Whether `workday` is the price of these shifts' minutes, added up.
+pub spec fn adds_up(workday: Workday, shifts: [Shift]) -> Bool {
+  if shifts.size == 0 { return workday == day_off }
+  is_priced(
+    workday,
+    shifts.sum(shift => shift.cover.minutes),
+    shifts.filter(shift => shift.is_long_term).sum(shift => shift.cover.minutes),
+    shifts[0].cover.rates,
+  )
+}
+
 // These shifts are all on one date, so they have the same rates.
 fn workday_of(shifts: [Shift]) -> Workday {
+  claim adds_up(result, shifts)
+
   first = shifts.first() else return day_off
   price(
     shifts.sum(shift => shift.cover.minutes),
@@ -63,7 +102,7 @@ fn workday_of(shifts: [Shift]) -> Workday {
 pub fn build(shifts: [Shift]) -> Map<Int, Workday> {
   // All of a date's shifts are priced together, whichever schools they were at.
   claim every day: Int {
-    (result.get(day) else day_off) == workday_of(shifts.filter(shift => shift.cover.day == day))
+    adds_up(result.get(day) else day_off, shifts.filter(shift => shift.cover.day == day))
   }
 
   var workdays = Map<Int, Workday>()
