@@ -38,7 +38,7 @@ pub fn due(office: PayOffice, edit tx: Tx, closed_through: Date?, last_day: Date
 
   var lines = List<PayLine>()
   for substitute_id in substitute_ids {
-    covers = matched(office, edit tx, substitute_id, last_day).map(each => each.cover(history))
+    covers = covers_of(matched(office, edit tx, substitute_id, last_day), history)
     paid = paid_so_far(office, edit tx, substitute_id)
     for day_number, line in settlement.lines_due(calendar, covers, paid) {
       day = Date.from_day_number(day_number)
@@ -71,6 +71,20 @@ fn matched(office: PayOffice, edit tx: Tx, substitute_id: Int, last_day: Date) -
     group by teacher_id, entry.school_id, day
     order by teacher_id, day
     """)
+}
+
+fn covers_of(rows: [Matched], history: [Dated]) -> List<Cover> {
+  // Each day is priced at its own rates.
+  claim if succeeds {
+    result.size == rows.size and every at, cover in result {
+      cover.day == rows[at].day.day_number()
+        and rates.in_force(history, rows[at].day)?.rates == some(cover.rates)
+    }
+  }
+
+  claim if succeeds { settlement.has_one_rate_a_day(result) }
+
+  rows.map(each => each.cover(history))
 }
 
 fn Matched.cover(self, history: [Dated]) -> Cover {
