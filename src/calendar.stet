@@ -1,5 +1,5 @@
 // Which days each school is open.
-import time { DayNumber }
+import time { Date, DayNumber }
 
 // A holiday with no school is the whole district's. It includes both of its ends.
 pub data Holiday { school_id: Int?, first_day: DayNumber, last_day: DayNumber }
@@ -38,6 +38,14 @@ pub fn Calendar.is_school_day(self, school_id: Int, day: Int) -> Bool {
   claim if @closed.has((none, day)) or @closed.has((some(school_id), day)) { not result }
 
   not (is_weekend(day) or @closed.has((none, day)) or @closed.has((some(school_id), day)))
+}
+
+// A school is open on every weekday, apart from its own holidays and the district's.
+pub proof fn only_holidays_close_a_weekday(holidays: [Holiday], school_id: Int, date: Date) {
+  claim Calendar(holidays).is_school_day(school_id, date.day_number())
+    == (date.weekday() <= 5
+      and not is_listed(holidays, none, date.day_number())
+      and not is_listed(holidays, school_id, date.day_number()))
 }
 
 pub fn Calendar.is_open_between(self, school_id: Int, after: DayNumber, before: DayNumber) -> Bool {

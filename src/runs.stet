@@ -111,3 +111,33 @@ proof fn shares_start(calendar: Calendar, covers: [Cover], first: Int, last: Int
 
   if first < last { shares_start(calendar, covers, first, last - 1) }
 }
+
+// Nobody has the higher rate for a day unless it's among `length` days with no school day missed,
+// where all of the rates ask for at least that many.
+pub proof fn no_higher_rate_without_a_run(
+  calendar: Calendar,
+  covers: [Cover],
+  at: Int,
+  length: Int,
+) {
+  require 0 <= at < covers.size, is_long_term(calendar, covers, at)
+  require every cover in covers { cover.rates.long_term_days >= length }
+  claim any first: Int, last: Int {
+    first <= at <= last
+      and last - first + 1 >= length
+      and is_unbroken(calendar, covers, first, last)
+  }
+
+  prove every last in 0..covers.size {
+    is_unbroken(calendar, covers, run_start(calendar, covers, last), last)
+  } by {
+    is_unbroken_from_start(calendar, covers, last)
+  }
+}
+
+proof fn is_unbroken_from_start(calendar: Calendar, covers: [Cover], at: Int) {
+  require 0 <= at < covers.size
+  claim is_unbroken(calendar, covers, run_start(calendar, covers, at), at)
+
+  if at > 0 { is_unbroken_from_start(calendar, covers, at - 1) }
+}
