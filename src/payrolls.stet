@@ -29,6 +29,16 @@ data Payroll is Json, Row { id: Int, last_day: Date, closed_at: Moment, closed_b
 
 data Total is Json { substitute_id: Int, cents: Int }
 
+fn totals_of(lines: [PayLine]) -> List<Total> {
+  claim result.sum(total => total.cents) == lines.sum(line => line.cents)
+
+  by_substitute = lines.chunks_by(line => line.substitute_id)
+  proof sum_by_pieces(lines, by_substitute, line => line.cents)
+  by_substitute.map(theirs => {
+    Total { substitute_id: theirs[0].substitute_id, cents: theirs.sum(line => line.cents) }
+  })
+}
+
 data Report is Json {
   total_cents: Int,
   totals: List<Total>,
@@ -44,11 +54,18 @@ fn Report.new(
   take uncovered: List<Uncovered>,
   take unsupported: List<Unsupported>,
 ) -> Report {
+  // A close saves the two lists, so they have to hold every line.
+  claim is_permutation(result.pay_lines + result.back_pay, lines)
+
+  // The pay office pays out the same, whichever part of the report it goes by.
+  claim result.total_cents == result.totals.sum(total => total.cents)
+  claim result.total_cents
+    == result.pay_lines.sum(line => line.cents) + result.back_pay.sum(line => line.cents)
+
+  proof permutation_partition(lines, line => not line.is_back_pay, line => line.is_back_pay)
   Report {
     total_cents: lines.sum(line => line.cents),
-    totals: lines.chunks_by(line => line.substitute_id).map(theirs => {
-      Total { substitute_id: theirs[0].substitute_id, cents: theirs.sum(line => line.cents) }
-    }),
+    totals: totals_of(lines),
     pay_lines: lines.filter(line => not line.is_back_pay),
     back_pay: lines.filter(line => line.is_back_pay),
     uncovered,
