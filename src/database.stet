@@ -200,5 +200,36 @@ pub Migrations is db.Schema {
       "index_pending_entries",
       "create index pending_by_substitute on entry (substitute_id) where status = 'pending'",
     ),
+    // Lines can only be added along with their payroll, so these rules are checked once a close,
+    // and not once a line.
+    db_rules.on_insert(
+      "payroll_ends_last",
+      "payroll",
+      "not exists (select 1 from payroll other where other.last_day > new.last_day)",
+    ),
+    db_rules.on_insert(
+      "lines_know_what_was_paid",
+      "payroll",
+      """
+        not exists (
+          select 1 from pay_line line
+          where line.payroll_id = new.id and line.paid_before_cents <> (
+            select coalesce(sum(earlier.cents), 0) from pay_line earlier
+            where earlier.substitute_id = line.substitute_id and earlier.day = line.day
+              and earlier.payroll_id <> new.id))
+        """,
+    ),
+    db_rules.on_insert(
+      "lines_fit_their_payroll",
+      "payroll",
+      """
+        not exists (
+          select 1 from pay_line line
+          where line.payroll_id = new.id and (line.day > new.last_day or line.is_back_pay <> (
+            line.day <= (
+              select coalesce(max(earlier.last_day), '-infinity') from payroll earlier
+              where earlier.id <> new.id))))
+        """,
+    ),
   ]
 }

@@ -1,0 +1,104 @@
+// Goes behind the handlers' backs, as a faulty route or another program would.
+import keys
+import sql { Statement }
+import server/scenarios
+import server/test_db
+import ./district { Person, add_oak, add_person, close_payroll, with_rates, work }
+
+with scenarios
+with Keys, keys.KeyChecks = district.fake_keys()
+
+// Sends these in one transaction, and returns why the database refused it, if it did.
+fn refusal_of(statements: [Statement]) -> Text? {
+  with db.Pool = db.new_pool(), db.Db = test_db.of_scene() {
+    db.transaction(tx => {
+      for statement in statements { tx.execute(statement) }
+    }) catch e {
+      return "{e.detail()}"
+    }
+  }
+
+  none
+}
+
+fn breaks(rule: Str, statements: [Statement]) -> Bool {
+  refusal_of(statements) is some(why) and why.contains(rule)
+}
+
+// ## Payrolls
+
+// A payroll of one line. Its days are in February 2027.
+data Forged {
+  last_day: Int,
+  substitute_id: Int,
+  day: Int,
+  is_back_pay: Bool,
+  paid_before_cents: Int,
+}
+
+fn Forged.statements(self) -> List<Statement> {
+  [
+    "insert into payroll (last_day, closed_by) values (make_date(2027, 2, {@last_day}::int), 1)",
+    """
+      insert into pay_line
+      select max(id), {@substitute_id}, make_date(2027, 2, {@day}::int), {@is_back_pay}, 360, 2, 2, 15000,
+        {@paid_before_cents}, {150_00 - @paid_before_cents}
+      from payroll
+      """,
+  ]
+}
+
+// Two payrolls, up to the 5th and the 12th, each pay $50 for the 1st. Returns a third that's right.
+fn pay_twice(substitute: Person) -> Forged {
+  oak = add_oak()
+  for day in ["2027-02-01", "2027-02-03"] { _ = work(substitute, oak, day, [1]) }
+  expect close_payroll("2027-02-05").int_at("report.total_cents") == 100_00
+  _ = work(substitute, oak, "2027-02-01", [2, 3, 4])
+  expect close_payroll("2027-02-12").int_at("report.total_cents") == 50_00
+  Forged {
+    last_day: 19,
+    substitute_id: substitute.id,
+    day: 1,
+    is_back_pay: true,
+    paid_before_cents: 100_00,
+  }
+}
+
+test "a line has to start from what earlier payrolls paid that substitute for that date" {
+  with_rates(() => {
+    right = pay_twice(add_person("ann", :substitute))
+    for wrong in [
+      Forged { ..right, paid_before_cents: 0 },
+      Forged { ..right, paid_before_cents: 50_00 },
+      Forged { ..right, paid_before_cents: 100_01 },
+      Forged { ..right, day: 2 },
+      Forged { ..right, substitute_id: add_person("bo", :substitute).id },
+    ] {
+      expect breaks("lines_know_what_was_paid", wrong.statements())
+    }
+
+    expect refusal_of(right.statements()) == none
+  })
+}
+
+test "a payroll follows the last one, and its back pay is for just the days that were closed" {
+  with_rates(() => {
+    right = Forged {
+      ..pay_twice(add_person("ann", :substitute)),
+      day: 19,
+      is_back_pay: false,
+      paid_before_cents: 0,
+    }
+
+    for (rule, wrong) in [
+      ("payroll_ends_last", Forged { ..right, last_day: 11, day: 11, is_back_pay: true }),
+      ("lines_fit_their_payroll", Forged { ..right, day: 20 }),
+      ("lines_fit_their_payroll", Forged { ..right, day: 12 }),
+      ("lines_fit_their_payroll", Forged { ..right, day: 13, is_back_pay: true }),
+    ] {
+      expect breaks(rule, wrong.statements())
+    }
+
+    expect refusal_of(right.statements()) == none
+  })
+}
