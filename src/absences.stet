@@ -67,5 +67,9 @@ fn withdraw(reporter: Reporter, edit tx: Tx, id: Int) {
     fail error.conflict("A substitute is confirmed for that period.", code: "work_confirmed")
   }
 
+  delete(reporter, edit tx, absence)
+}
+
+fn delete(reporter: Reporter, edit tx: Tx, absence: Absence) {
   tx.delete(access.absences_to_report(reporter), absence)
 }

@@ -231,5 +231,16 @@ pub Migrations is db.Schema {
               where earlier.id <> new.id))))
         """,
     ),
+    // Nothing can be moved out from under confirmed work, or onto it. A rule that read the entries
+    // would slow every timesheet and confirmation, so main.stet has claims for the rest.
+    db_rules.on_update("absence_is_final", "absence", "false"),
+    db_rules.on_update("holiday_is_final", "holiday", "false"),
+    db.step(
+      "confirm_only_weekdays",
+      """
+        alter table entry add constraint confirmed_on_a_weekday
+          check (status <> 'confirmed' or extract(isodow from day) <= 5)
+        """,
+    ),
   ]
 }

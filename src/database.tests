@@ -3,7 +3,10 @@ import keys
 import sql { Statement }
 import server/scenarios
 import server/test_db
-import ./district { Person, add_oak, add_person, close_payroll, with_rates, work }
+import ./district {
+  Person, add_elm, add_oak, add_person, claim_periods, close_payroll, declare_holiday, with_rates,
+  work,
+}
 
 with scenarios
 with Keys, keys.KeyChecks = district.fake_keys()
@@ -100,5 +103,17 @@ test "a payroll follows the last one, and its back pay is for just the days that
     }
 
     expect refusal_of(right.statements()) == none
+  })
+}
+
+// ## Confirmed work
+
+test "confirmed work can't be moved to a weekend, nor its absence away, nor a holiday onto it" {
+  with_rates(() => {
+    _ = work(add_person("ann", :substitute), add_oak(), "2027-02-05", [1])
+    _ = declare_holiday("2027-02-04", "2027-02-04")
+    expect breaks("confirmed_on_a_weekday", ["update entry set day = day + 1"])
+    expect breaks("absence_is_final", ["update absence set period = 2"])
+    expect breaks("holiday_is_final", ["update holiday set last_day = last_day + 1"])
   })
 }

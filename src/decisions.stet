@@ -36,7 +36,7 @@ fn confirm(secretary: Secretary, edit tx: Tx, chosen: Chosen) {
         "Entry {id} is for a time when its substitute is confirmed somewhere else.",
         code: "two_places",
       )
-      none => decide(secretary, edit tx, id, :confirmed)
+      none => decide(secretary, edit tx, entry.id, :confirmed)
     }
   }
 }

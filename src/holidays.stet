@@ -26,20 +26,27 @@ fn add_holiday(office: PayOffice, edit tx: Tx, new: NewHoliday) -> Created<Holid
   if new.school_id is some(school_id) { schools.check_exists(edit tx, school_id) }
 
   // A holiday on a day that was worked would cost someone their pay, or a day of their run.
-  worked = tx.one<Int>("""
+  if confirmed_during(office, edit tx, new) is some(id) {
+    fail error.conflict("Entry {id} is confirmed for one of those days.", code: "work_confirmed")
+  }
+
+  Created(insert(office, edit tx, new))
+}
+
+fn confirmed_during(office: PayOffice, edit tx: Tx, new: NewHoliday) -> Int? {
+  tx.one<Int>("""
     select id from {access.entries_for_office(office)}
     where status = 'confirmed' and day between {new.first_day} and {new.last_day}
       and school_id = coalesce({new.school_id}, school_id)
     limit 1
     """)
-  if worked is some(id) {
-    fail error.conflict("Entry {id} is confirmed for one of those days.", code: "work_confirmed")
-  }
+}
 
-  Created(row.required(tx.execute_one<Holiday>("""
+fn insert(office: PayOffice, edit tx: Tx, new: NewHoliday) -> Holiday {
+  row.required(tx.execute_one<Holiday>("""
     insert into {access.holidays_for_office(office)} (first_day, last_day, school_id)
     values ({new.first_day}, {new.last_day}, {new.school_id}) returning *
-    """)))
+    """))
 }
 
 fn list_holidays(_: User, paging: Paging) -> Page<Holiday> {

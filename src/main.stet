@@ -14,11 +14,36 @@ import ./accounts
 import ./database
 import ./decisions
 import ./holidays
+import ./matching
 import ./payrolls
 import ./rate_history
 import ./schedules
 import ./schools
 import ./timesheets
+
+// Whichever route confirms an entry, the same transaction has found that it has no conflict, and
+// that its school is open that day.
+claim before decisions.decide(_, _, id, status) inside db.change {
+  status != :confirmed or any matching.conflict(entry, _) returned none {
+    entry.id == id and any holidays.load_calendar(_) returned calendar {
+      calendar.is_school_day(entry.school_id, entry.day.day_number())
+    }
+  }
+}
+
+// Nor does any route withdraw an absence or add a holiday, until it has found no confirmed work.
+claim before absences.delete(_, _, absence) inside db.change {
+  access.is_confirmed(_, absence.teacher_id, absence.day, absence.period) returned false
+}
+
+claim before holidays.insert(_, _, new) inside db.change {
+  holidays.confirmed_during(_, _, new) returned none
+}
+
+// A new route can't get around those by a statement of its own.
+claim never uses access.entries_to_decide except [decisions.confirm, decisions.decide]
+claim never uses access.absences_to_report except [absences.report, absences.withdraw]
+claim never uses access.holidays_for_office except [holidays.insert, holidays.remove_holiday]
 
 fn add_routes(edit router: http.Router<Text>) {
   schools.add_routes(edit router)
