@@ -18,6 +18,7 @@ insert into school (name) select 'school ' || n from generate_series(1, 100) n;
 insert into bell select id, '2022-01-01', n, 420 + 60 * n, 475 + 60 * n from school, generate_series(1, 6) n;
 insert into account (name, role, school_id) select 'teacher', 'teacher', 1 + n % 100 from generate_series(2, 5001) n;
 insert into account (name, role) select 'substitute', 'substitute' from generate_series(1, 1000);
+insert into account (name, role, school_id) select 'secretary', 'secretary', n from generate_series(1, 100) n;
 insert into rates values ('2022-01-01', 12000, 18000, 240, 10);
 create temp table job as
   select date '2022-01-03' + d as day, 2 + (d / 14 * 250 + n) % 5000 as teacher_id,
@@ -26,9 +27,10 @@ create temp table job as
   where d % 7 < 5;
 insert into absence (teacher_id, school_id, day, period, reported_by)
   select teacher_id, 1 + teacher_id % 100, day, period, teacher_id from job;
-insert into entry (substitute_id, teacher_id, school_id, day, period, starts, ends, status)
+insert into entry (substitute_id, teacher_id, school_id, day, period, starts, ends, status, decided_by)
   select substitute_id, teacher_id, 1 + teacher_id % 100, day, period, 420 + 60 * period,
-    475 + 60 * period, case when day >= '2024-12-16' and mix % 2 = 0 then 'pending' else 'confirmed' end
+    475 + 60 * period, case when day >= '2024-12-16' and mix % 2 = 0 then 'pending' else 'confirmed' end,
+    6002 + teacher_id % 100
   from job where mix % 12 <> 1;
 analyze account, absence, entry
 """

@@ -242,5 +242,18 @@ pub Migrations is db.Schema {
           check (status <> 'confirmed' or extract(isodow from day) <= 5)
         """,
     ),
+    // The role has a column only so that a foreign key can ask for it.
+    db.step("key_accounts_by_role", "alter table account add unique (id, school_id, role)"),
+    db.step(
+      "let_only_secretaries_decide",
+      """
+        alter table entry
+          add column decider_role text not null default 'secretary' check (decider_role = 'secretary'),
+          add constraint decided_by_someone check (status = 'pending' or decided_by is not null),
+          drop constraint entry_decided_by_fkey,
+          add constraint decided_by_its_secretary foreign key (decided_by, school_id, decider_role)
+            references account (id, school_id, role)
+        """,
+    ),
   ]
 }

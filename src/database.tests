@@ -108,6 +108,23 @@ test "a payroll follows the last one, and its back pay is for just the days that
 
 // ## Confirmed work
 
+fn confirmation(entry_id: Int, by: Int?) -> Statement {
+  "update entry set status = 'confirmed', decided_by = {by} where id = {entry_id}"
+}
+
+test "an entry is only confirmed in the name of its school's secretary" {
+  with_rates(() => {
+    (oak, elm, ann) = (add_oak(), add_elm(), add_person("ann", :substitute))
+    id = claim_periods(ann, oak.teacher, "2027-02-01", [1])[0]
+    expect breaks("decided_by_someone", [confirmation(id, none)])
+    for other in [ann, oak.teacher, elm.secretary, add_person("clerk", :pay_office)] {
+      expect breaks("decided_by_its_secretary", [confirmation(id, other.id)])
+    }
+
+    expect refusal_of([confirmation(id, oak.secretary.id)]) == none
+  })
+}
+
 test "confirmed work can't be moved to a weekend, nor its absence away, nor a holiday onto it" {
   with_rates(() => {
     _ = work(add_person("ann", :substitute), add_oak(), "2027-02-05", [1])

@@ -75,13 +75,15 @@ test "the database itself refuses a period paid twice, or a substitute in two pl
     (oak, elm) = (add_oak(), add_elm())
     (ann, bo) = (add_person("ann", :substitute), add_person("bo", :substitute))
     expect oak.secretary.confirm(claim_periods(ann, oak.teacher, friday, [3])).status() == 204
-    rivals =
-      claim_periods(bo, oak.teacher, friday, [3]) + claim_periods(ann, elm.teacher, friday, [1])
+    rivals = [
+      (oak.secretary, claim_periods(bo, oak.teacher, friday, [3])[0]),
+      (elm.secretary, claim_periods(ann, elm.teacher, friday, [1])[0]),
+    ]
     with db.Pool = db.new_pool(), db.Db = test_db.of_scene() {
-      for id in rivals {
+      for (secretary, id) in rivals {
         expect db.execute(
-          "update entry set status = 'confirmed' where id = {id}"
-        ) fails error.Error { status: 409, .. }
+          "update entry set status = 'confirmed', decided_by = {secretary.id} where id = {id}"
+        ) fails error.Error { status: 409, cause: :duplicate(_), .. }
       }
     }
   })
