@@ -1,0 +1,94 @@
+// Pairs of requests where each checks what the other changes, sent at once and in many orders.
+import keys
+import sql
+import tasks
+import server/scenarios { Reply }
+import server/test_db
+import ./district {
+  add_elm, add_oak, add_person, claim_periods, close_payroll, declare_holiday, hand_in,
+  put_schedule, with_rates, with_server,
+}
+
+with scenarios
+with Keys, keys.KeyChecks = district.fake_keys()
+
+const friday: Str = "2027-02-12"
+
+// Returns the two statuses.
+fn race(first: fn() -> Reply, second: concurrent fn() -> Reply) -> (Int, Int) {
+  (a, b) = simulate(only: [], () => tasks.all(first, second))
+  (a.status(), b.status())
+}
+
+fn count(query: Sql) -> Int { test_db.rows(query).size }
+fn confirmed_count() -> Int { count("select id from entry where status = 'confirmed'") }
+
+test "a confirmation races a holiday on its day, and one of them wins" {
+  set_time_limit(5m)
+  with_server(() => {
+    oak = add_oak()
+    ids = claim_periods(add_person("ann", :substitute), oak.teacher, friday, [1])
+    statuses = race(() => oak.secretary.confirm(ids), () => declare_holiday(friday, friday))
+    expect (statuses, confirmed_count(), count("select id from holiday")) is ((204, 409), 1, 0)
+      | ((409, 201), 0, 1)
+  })
+}
+
+test "a confirmation races a schedule that would put its substitute in two places" {
+  set_time_limit(5m)
+  with_server(() => {
+    (oak, elm, ann) = (add_oak(), add_elm(), add_person("ann", :substitute))
+    expect oak.secretary.confirm(claim_periods(ann, oak.teacher, friday, [1])).status() == 204
+    ids = claim_periods(ann, elm.teacher, friday, [1])
+
+    // The schedule moves the entry that's confirmed already, or the one that's being confirmed.
+    school_id = each(oak.id, elm.id)
+    statuses = race(
+      () => elm.secretary.confirm(ids),
+      () => put_schedule(school_id, friday, [("08:30", "10:00")]),
+    )
+    moved = count("select id from entry where starts = 510")
+    expect (statuses, confirmed_count(), moved) is ((204, 409), 2, 0) | ((409, 204), 1, 1)
+  })
+}
+
+test "a timesheet races a corrected schedule, and ends up with its times" {
+  set_time_limit(5m)
+  with_server(() => {
+    (oak, ann) = (add_oak(), add_person("ann", :substitute))
+    statuses = race(
+      () => hand_in(ann, oak.teacher, friday, [1]),
+      () => put_schedule(oak.id, friday, [("08:30", "10:00")]),
+    )
+    expect statuses == (201, 204)
+    expect test_db.rows("select starts, ends from entry") == [["510", "600"]]
+  })
+}
+
+// An entry can be confirmed before its absence is reported, so the confirmation always succeeds.
+test "a confirmation races the withdrawal of its absence, and is paid only if that stays" {
+  set_time_limit(5m)
+  with_rates(() => {
+    oak = add_oak()
+    absence = "/absences/{oak.teacher.report(friday, [1]).int_at("absences.0.id")}"
+    ids = claim_periods(add_person("ann", :substitute), oak.teacher, friday, [1])
+    statuses = race(() => oak.secretary.confirm(ids), () => oak.teacher.client.delete(absence))
+    closed = close_payroll(friday)
+    if statuses == (204, 409) {
+      expect closed.int_at("report.total_cents") == 50_00
+    } else {
+      expect statuses == (204, 204) and closed.int_at("report.total_cents") == 0
+      expect closed.text_at("report.unsupported.0.reason") == "no_absence"
+    }
+  })
+}
+
+test "a confirmation races the withdrawal of its entry, and one of them wins" {
+  set_time_limit(5m)
+  with_server(() => {
+    (oak, ann) = (add_oak(), add_person("ann", :substitute))
+    ids = claim_periods(ann, oak.teacher, friday, [1])
+    statuses = race(() => oak.secretary.confirm(ids), () => ann.client.delete("/entries/{ids[0]}"))
+    expect (statuses, confirmed_count()) is ((204, 409), 1) | ((404, 204), 0)
+  })
+}
