@@ -1,137 +1,255 @@
-// Runs generated histories through the server, and compares what it has paid with a plain model.
+// Runs generated histories through the server and the plain model in model.tests. They have to
+// accept the same requests, and give the same reports.
 import keys
-import server/scenarios
-import ./district {
-  Campus, Person, add_elm, add_oak, add_person, close_payroll, hand_in, with_rates,
-}
+import server/scenarios { Reply }
+import ./district { Campus, Person, add_person, office, with_server }
+import ./model { Claim, Line, Model, School, Slot, Substitute, Tariff, Teacher, Timetable, date }
 
 with scenarios
 with Keys, keys.KeyChecks = district.fake_keys()
 
-// There are few of each, so that steps often collide. The holiday is between the first two days.
-const dates: [Str] = ["2027-02-03", "2027-02-05", "2027-02-08"]
-type DateIndex = Int where 0 <= it < 3
-type Who = ann | bo
+// ## Histories
 
-// Oak's teacher has the first two of these, and Elm's teacher the others.
-table Block | campus: Int | periods: [Int] | starts: Int | ends: Int {
-  oak_early | 0           | [1]            | 480         | 540
-  oak_late  | 0           | [2, 3]         | 540         | 660
-  elm_early | 1           | [1]            | 570         | 660
-  elm_late  | 1           | [2]            | 660         | 750
+// There's little to choose from, so that steps often collide. The 6th is a Saturday.
+type Day = Int where 3 <= it <= 10 and it != 7
+type Days = Int where 1 <= it <= 3
+
+table Periods | numbers: [Int] {
+  first       | [1]
+  second      | [2]
+  third       | [3]
+  whole_day   | [1, 2, 3]
 }
 
-data Worked { who: Who, date: DateIndex, block: Block }
+data Job { substitute: Substitute, teacher: Teacher, day: Day, periods: Periods }
 
-type Step = report(DateIndex, Block) | confirm(Worked) | reject(Worked) | close
-type Steps = List<Step> where it.size <= 14
+fn Job.slots(self) -> List<Slot> {
+  @periods.numbers.map(period => Slot { day: @day, teacher: @teacher, period })
+}
 
-data Model { reported: Set<(Int, Block)> = Set(), confirmed: List<Worked> = [] }
+fn Job.claims(self) -> List<Claim> {
+  @slots().map(slot => Claim { slot, substitute: @substitute })
+}
 
-fn Model.can_confirm(self, new: Worked) -> Bool {
-  @confirmed.all(
-    other => other == new
-      or other.date != new.date
-      or if other.who == new.who {
-        other.block.ends <= new.block.starts or new.block.ends <= other.block.starts
-      } else {
-        other.block != new.block
-      }
+// Chooses among the things that exist when its step is taken.
+type Pick = Int where 0 <= it < 30
+
+fn picked<T: Copy>(items: [T], pick: Pick) -> T? {
+  if items.is_empty() { none } else { items[items.size - 1 - pick % items.size] }
+}
+
+type Step =
+  | work(Job)  // Reports it, hands it in and confirms it.
+  | report(Job)
+  | hand_in(Job)
+  | confirm(Pick)
+  | reject(Pick)
+  | add_holiday(School?, Day, Days)
+  | close(Days)  // This many days after the last close.
+
+type Steps = List<Step> where it.size <= 24
+
+// ## The server beside the model
+
+data World {
+  campuses: List<Campus>,
+  teachers: List<Person>,
+  substitutes: List<Person>,
+  model: Model = Model {},
+  payrolls: List<Reply> = [],
+}
+
+fn clock(minute: Int) -> Text { "{(minute / 60).zero_pad(2)}:{(minute % 60).zero_pad(2)}" }
+
+fn put_schedule(school: School, day: Int, timetable: Timetable) -> Reply {
+  times = timetable.times.map(((starts, ends)) => (clock(starts), clock(ends)))
+  district.put_schedule(school.id, date(day), times.map(each => (each.0[..], each.1[..])))
+}
+
+fn put_rates(day: Int, tariff: Tariff) -> Reply {
+  body = json.object()
+    .put("daily_cents", tariff.daily)
+    .put("long_term_daily_cents", tariff.long_term)
+    .put("full_day_minutes", tariff.full_day)
+    .put("long_term_days", tariff.run_length)
+  office().put("/rates/{date(day)}", body.finish())
+}
+
+fn World.new() -> World {
+  scenarios.move_clock(24h * 100)  // Even a history of nothing but closes then ends in the past.
+  (oak, elm) = (district.add_oak(), district.add_elm())
+  teachers: List<Person> = [oak.teacher, elm.teacher, add_person("una", :teacher, oak.id)]
+  substitutes = Substitute.all.map(each => add_person(each.name, :substitute))
+  expect teachers.map(each => each.id) == Teacher.all.map(each => each.id)
+  expect substitutes.map(each => each.id) == Substitute.all.map(each => each.id)
+  for reply in [put_schedule(:oak, 1, :early), put_schedule(:elm, 1, :late), put_rates(1, :usual)] {
+    expect reply.status() == 204
+  }
+
+  World { campuses: [oak, elm], teachers, substitutes }
+}
+
+fn agree(reply: Reply, success: Int, is_accepted: Bool) {
+  expect reply.status() == if is_accepted { success } else { 409 }
+}
+
+data Listed is Json { id: Int, teacher_id: Int, period: Int }
+
+fn id_in(list: Reply, slot: Slot) -> Int {
+  json.decode<List<Listed>>(list.json_at("items"))
+      .first_where(each => (each.teacher_id, each.period) == (slot.teacher.id, slot.period))?.id
+    else panic("the server lists all that the model has")
+}
+
+fn on_day(path: Str, day: Int) -> Text { "{path}?first_day={date(day)}&last_day={date(day)}" }
+
+fn World.entry_id(self, entry: Claim) -> Int {
+  id_in(
+    @substitutes[Int(entry.substitute)].client.get(on_day("/entries", entry.slot.day)),
+    entry.slot,
   )
 }
 
-fn Model.minutes(self, who: Who, date: Int, campus: Int) -> Int {
-  @confirmed
-    .filter(each => each.who == who and each.date == date and each.block.campus == campus)
-    .filter(each => @reported.has((date, each.block)))
-    .sum(each => each.block.ends - each.block.starts)
+fn World.secretary(self, entry: Claim) -> Person {
+  @campuses[Int(entry.slot.teacher.school)].secretary
 }
 
-fn Model.cents(self, who: Who, date: Int) -> Int {
-  var minutes = 0, long_term = 0
-  for campus in 0..2 {
-    minutes += @minutes(who, date, campus)
-    if [0, 1, 2].all(each => @minutes(who, each, campus) > 0) {
-      long_term += @minutes(who, date, campus)
-    }
-  }
-
-  base = if minutes >= 240 { 100_00 } else if minutes > 0 { 50_00 } else { 0 }
-  base + if long_term >= 240 { 50_00 } else if long_term > 0 { 25_00 } else { 0 }
+fn World.confirm(edit self, entries: [Claim]) {
+  reply = @secretary(entries[0]).confirm(entries.map(entry => @entry_id(entry)))
+  agree(reply, 204, @model.confirm(entries))
 }
 
-data World { campuses: List<Campus>, substitutes: List<Person>, closes: Int = 0 }
-
-// Hands in the timesheet, if that hasn't been done, and returns its entries' ids.
-fn World.entries(self, worked: Worked) -> List<Int> {
-  (substitute, teacher) = (@substitutes[Int(worked.who)], @campuses[worked.block.campus].teacher)
-  day = dates[worked.date]
-  expect hand_in(substitute, teacher, day, worked.block.periods).status() == 201
-  listed = substitute.client.get("/entries?first_day={day}&last_day={day}")
-  json.decode<List<Entry>>(listed.json_at("items"))
-    .filter(entry => entry.teacher_id == teacher.id and worked.block.periods.has(entry.period))
-    .map(entry => entry.id)
-}
-
-data Entry is Json { id: Int, teacher_id: Int, period: Int }
-
-fn World.close_and_compare(edit self, model: Model) {
-  expect close_payroll("2027-02-{10 + @closes}").status() == 201
-  @closes += 1
-  for who in Who.all {
-    for date, day in dates {
-      path = "/pay-lines?first_day={day}&last_day={day}"
-      lines = json.decode<List<Listed>>(@substitutes[Int(who)].client.get(path).json_at("items"))
-      expect lines.sum(each => each.line.cents) == model.cents(who, date)
-    }
-  }
-}
-
-data Listed is Json { line: PayLine }
-
-fn World.take_step(edit self, edit model: Model, step: Step) {
+fn World.take_step(edit self, step: Step) {
   match step {
-    :report(date, block) => {
-      expect @campuses[block.campus].teacher.report(dates[date], block.periods).status() == 201
-      model.reported.add((date, block))
+    :work(job) => {
+      @take_step(:report(job))
+      @take_step(:hand_in(job))
+      if job.claims().all(entry => @model.entries.has(entry)) { @confirm(job.claims()) }
     }
-    :confirm(worked) => {
-      status = @campuses[worked.block.campus].secretary.confirm(@entries(worked)).status()
-      expect status == if model.can_confirm(worked) { 204 } else { 409 }
-      if status == 204 { model.confirmed.push_unique(worked) }
+    :report(job) => {
+      reply = @teachers[Int(job.teacher)].report(date(job.day), job.periods.numbers)
+      agree(reply, 201, @model.report(job.slots()))
     }
-    :reject(worked) => {
-      expect @campuses[worked.block.campus].secretary.reject(@entries(worked)).status() == 204
-      model.confirmed.retain(each => each != worked)
+    :hand_in(job) => {
+      (substitute, teacher) = (@substitutes[Int(job.substitute)], @teachers[Int(job.teacher)])
+      reply = district.hand_in(substitute, teacher, date(job.day), job.periods.numbers)
+      agree(reply, 201, @model.hand_in(job.claims()))
     }
-    :close => @close_and_compare(model)
+    :confirm(pick) => @confirm([picked(@model.entries.keys(), pick) else return])
+    :reject(pick) => {
+      entry = picked(@model.entries.keys(), pick) else return
+      expect @secretary(entry).reject([@entry_id(entry)]).status() == 204
+      @model.reject(entry)
+    }
+    :add_holiday(school, first_day, days) => {
+      last_day = first_day + days - 1
+      reply = district.declare_holiday(date(first_day), date(last_day), school?.id)
+      agree(reply, 201, @model.add_holiday(model.Holiday { school, first_day, last_day }))
+    }
+    :close(days) => @close(days)
   }
 }
 
-// Random steps seldom make a run, so each history begins one report short of one.
-const opening: List<Step> = [
-  :report(0, :oak_late),
-  :report(2, :oak_late),
-  :report(0, :elm_late),
-  :report(0, :oak_early),
-  :confirm(Worked { who: :ann, date: 0, block: :oak_late }),
-  :confirm(Worked { who: :ann, date: 0, block: :elm_late }),
-  :confirm(Worked { who: :ann, date: 1, block: :oak_late }),
-  :confirm(Worked { who: :ann, date: 2, block: :oak_late }),
-]
+// ## Reports
 
-test "after every close, each substitute has been paid what the model says" (steps: Steps) {
-  set_time_limit(5m)
-  with_rates(() => {
-    _ = district.declare_holiday("2027-02-04", "2027-02-04")
-    var model = Model {}
-    var world = World {
-      campuses: [add_oak(), add_elm()],
-      substitutes: [add_person("ann", :substitute), add_person("bo", :substitute)],
-    }
+data Total { substitute_id: Int, cents: Int }
+data Uncovered { teacher_id: Int, school_id: Int, day: Text, period: Int }
 
-    for step in opening + steps + [:close, :report(1, :oak_late), :close] {
-      world.take_step(edit model, step)
+data Unsupported {
+  entry_id: Int,
+  substitute_id: Int,
+  teacher_id: Int,
+  school_id: Int,
+  day: Text,
+  period: Int,
+  reason: Text,
+}
+
+data Report is Json {
+  total_cents: Int,
+  totals: List<Total>,
+  pay_lines: List<Line>,
+  back_pay: List<Line>,
+  uncovered: List<Uncovered>,
+  unsupported: List<Unsupported>,
+}
+
+fn World.compare(self, sent: Report, expected: model.Report) {
+  expect sent.pay_lines == expected.lines.filter(line => not line.is_back_pay)
+  expect sent.back_pay == expected.lines.filter(line => line.is_back_pay)
+  expect sent.total_cents == expected.lines.sum(line => line.cents)
+  expect sent.totals
+    == expected.lines
+      .group_by(line => line.substitute_id)
+      .map((substitute_id, lines) => Total { substitute_id, cents: lines.sum(line => line.cents) })
+  expect sent.uncovered == expected.uncovered.map(slot => Uncovered {
+    teacher_id: slot.teacher.id,
+    school_id: slot.teacher.school.id,
+    day: date(slot.day),
+    period: slot.period,
+  })
+
+  expect sent.unsupported == expected.unsupported.map(((entry, reason)) => Unsupported {
+    entry_id: @entry_id(entry),
+    substitute_id: entry.substitute.id,
+    teacher_id: entry.slot.teacher.id,
+    school_id: entry.slot.teacher.school.id,
+    day: date(entry.slot.day),
+    period: entry.slot.period,
+    reason,
+  })
+}
+
+data OwnLine is Json { line: Line }
+
+fn World.close(edit self, days: Days) {
+  last_day = @model.closed_through + days
+  closed = district.close_payroll(date(last_day))
+  @compare(json.decode_strict<Report>(closed.json_at("report")), @model.close(last_day))
+  @payrolls.push(closed)
+
+  for substitute in @substitutes {
+    own = json.decode<List<OwnLine>>(substitute.client.get("/pay-lines").json_at("items"))
+    expect own.map(each => each.line)
+      == @model.lines
+        .filter(line => line.substitute_id == substitute.id)
+        .sorted_by(line => line.day[..])
+  }
+}
+
+fn play(steps: [Step]) {
+  with_server(() => {
+    var world = World()
+    for step in steps { world.take_step(step) }
+    for closed in world.payrolls {
+      expect office().get("/payrolls/{closed.int_at("payroll.id")}").body == closed.body
     }
   })
+}
+
+// ## Tests
+
+fn job(substitute: Substitute, teacher: Teacher, day: Day, periods: Periods) -> Job {
+  Job { substitute, teacher, day, periods }
+}
+
+// Random steps seldom make a run, so each history begins one report short of one that crosses a
+// holiday and a weekend.
+const opening: List<Step> = [
+  :add_holiday(:oak, 4, 1),
+  :work(job(:ann, :tom, 3, :whole_day)),
+  :work(job(:ann, :tom, 8, :second)),
+  :work(job(:ann, :una, 8, :first)),
+  :work(job(:ann, :eve, 8, :second)),
+  :work(job(:bo, :tom, 8, :first)),
+  :work(job(:bo, :tom, 9, :first)),
+  :hand_in(job(:ann, :tom, 5, :second)),
+  :confirm(0),
+]
+
+const ending: List<Step> = [:close(3), :close(3), :report(job(:ann, :tom, 5, :second)), :close(3)]
+
+test "the server and the model agree on every request and every payroll" (steps: Steps) {
+  set_time_limit(10m)
+  play(opening + steps + ending)
 }

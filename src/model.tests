@@ -1,0 +1,248 @@
+// A slow, plain district, written from NOTES.md. It shares no code with the service, which
+// pay_lines.tests compares with it. Day 1 is Monday 2027-02-01.
+import json { Json }
+import time { Date }
+
+// The ids are those that the test's set-up gets.
+pub table School | id: Int {
+  oak            | 1
+  elm            | 2
+}
+
+pub table Teacher | id: Int | school: School {
+  tom             | 2       | :oak
+  eve             | 4       | :elm
+  una             | 6       | :oak
+}
+
+pub table Substitute | id: Int {
+  ann                | 7
+  bo                 | 8
+}
+
+// The minutes when each period starts and ends, from period 1.
+pub table Timetable | times: [(Int, Int)] {
+  early             | [(480, 540), (540, 600), (600, 660)]
+  late              | [(570, 660), (660, 750), (840, 930)]
+}
+
+pub table Tariff | daily: Int | long_term: Int | full_day: Int | run_length: Int {
+  usual          | 100_00     | 150_00         | 180           | 3
+}
+
+pub data Slot { day: Int, teacher: Teacher, period: Int }
+pub data Claim { slot: Slot, substitute: Substitute }
+pub data Holiday { school: School?, first_day: Int, last_day: Int }
+pub type Status = pending | confirmed | rejected
+
+pub data Model {
+  absences: List<Slot> = [],
+  entries: Map<Claim, Status> = Map(),
+  holidays: List<Holiday> = [],
+  schedules: Map<(School, Int), Timetable> =
+    Map.of_pairs([((School.oak, 1), Timetable.early), ((School.elm, 1), Timetable.late)]),
+  tariffs: Map<Int, Tariff> = Map.of_pairs([(1, Tariff.usual)]),
+  closed_through: Int = 2,
+  lines: List<Line> = [],
+  listed_uncovered: List<Slot> = [],
+  listed_rejected: List<Claim> = [],
+}
+
+pub fn date(day: Int) -> Text { Date.from_day_number(20_849 + day).text() }
+
+expect date(1) == "2027-02-01"
+
+// ## What's in force
+
+fn Model.is_open(self, school: School, day: Int) -> Bool {
+  (day - 1) % 7 < 5
+    and not @holidays.any(
+      each => (each.school else school) == school and each.first_day <= day <= each.last_day
+    )
+}
+
+fn Model.tariff(self, day: Int) -> Tariff { @tariffs.get(day) else @tariff(day - 1) }
+
+fn Model.timetable(self, school: School, day: Int) -> Timetable {
+  @schedules.get((school, day)) else @timetable(school, day - 1)
+}
+
+// Returns each minute of the period, or none of them if the school has no such period that day.
+fn Model.minutes(self, slot: Slot) -> List<Int> {
+  (starts, ends) =
+    @timetable(slot.teacher.school, slot.day).times.get(slot.period - 1) else return []
+  List.filled_by(ends - starts, at => starts + at)
+}
+
+fn Model.is_taught(self, slot: Slot) -> Bool {
+  @is_open(slot.teacher.school, slot.day) and not @minutes(slot).is_empty()
+}
+
+fn Model.confirmed(self) -> List<Claim> {
+  @entries.keys().filter(each => @entries.get(each) == :confirmed)
+}
+
+fn Model.is_covered(self, slot: Slot) -> Bool { @confirmed().any(each => each.slot == slot) }
+
+fn Model.is_elsewhere(self, entry: Claim) -> Bool {
+  @confirmed().any(
+    other => other != entry
+      and other.substitute == entry.substitute
+      and other.slot.day == entry.slot.day
+      and Set.of(@minutes(other.slot)).has_any(Set.of(@minutes(entry.slot)))
+  )
+}
+
+// ## Requests
+// Those that can be refused return whether they were accepted.
+
+pub fn Model.report(edit self, slots: [Slot]) -> Bool {
+  if not slots.all(slot => @is_taught(slot)) { return false }
+  for slot in slots { @absences.push_unique(slot) }
+  true
+}
+
+pub fn Model.hand_in(edit self, claims: [Claim]) -> Bool {
+  if not claims.all(each => @is_taught(each.slot)) { return false }
+  for each in claims { @entries[each] = @entries.get(each) else :pending }
+  true
+}
+
+pub fn Model.confirm(edit self, claims: [Claim]) -> Bool {
+  var next = copy self
+  for each in claims.filter(each => @entries.get(each) != :confirmed) {
+    if not next.is_taught(each.slot) or next.is_covered(each.slot) or next.is_elsewhere(each) {
+      return false
+    }
+
+    next.entries[each] = :confirmed
+  }
+
+  self = next
+  true
+}
+
+pub fn Model.reject(edit self, entry: Claim) { @entries[entry] = :rejected }
+
+pub fn Model.add_holiday(edit self, holiday: Holiday) -> Bool {
+  next = Model { ..copy self, holidays: @holidays + [holiday] }
+  if not @confirmed().all(each => next.is_taught(each.slot)) { return false }
+  self = next
+  true
+}
+
+// ## Pay
+
+pub data Line {
+  substitute_id: Int,
+  day: Text,
+  is_back_pay: Bool,
+  minutes: Int,
+  half_days: Int,
+  long_term_half_days: Int,
+  earned_cents: Int,
+  paid_before_cents: Int,
+  cents: Int,
+}
+
+pub Line is Json
+
+fn Model.payable(self, substitute: Substitute, day: Int) -> List<Slot> {
+  @absences.filter(
+    slot => slot.day == day and @entries.get(Claim { slot, substitute }) == :confirmed
+  )
+}
+
+// Takes the school days that are being closed, and cuts them at each one that was missed.
+fn Model.is_long_term(self, substitute: Substitute, slot: Slot, last_day: Int) -> Bool {
+  days = List.filled_by(last_day, at => at + 1).filter(day => @is_open(slot.teacher.school, day))
+  for run in days.split_where(
+    day => @payable(substitute, day).all(each => each.teacher != slot.teacher)
+  ) {
+    for at, day in run {
+      if run.has(slot.day) and at + 1 >= @tariff(day).run_length { return true }
+    }
+  }
+
+  false
+}
+
+fn Model.line(self, substitute: Substitute, day: Int, last_day: Int) -> Line {
+  (slots, tariff) = (@payable(substitute, day), @tariff(day))
+  minutes = slots.sum(slot => @minutes(slot).size)
+  long_term =
+    slots.filter(slot => @is_long_term(substitute, slot, last_day)).sum(slot => @minutes(slot).size)
+  half_days = [1, tariff.full_day].count(least => minutes >= least)
+  long_term_half_days = [1, tariff.full_day].count(least => long_term >= least)
+  earned_cents =
+    (half_days * tariff.daily + long_term_half_days * (tariff.long_term - tariff.daily) + 1) / 2
+  paid_before_cents = @lines
+    .filter(line => line.substitute_id == substitute.id and line.day == date(day))
+    .sum(line => line.cents)
+  Line {
+    substitute_id: substitute.id,
+    day: date(day),
+    is_back_pay: day <= @closed_through,
+    minutes,
+    half_days,
+    long_term_half_days,
+    earned_cents,
+    paid_before_cents,
+    cents: earned_cents - paid_before_cents,
+  }
+}
+
+// ## Closing a payroll
+
+pub data Report {
+  lines: List<Line>,
+  uncovered: List<Slot>,
+  unsupported: List<(Claim, Text)>,  // Each has its reason.
+}
+
+fn Model.why_unpaid(self, entry: Claim, status: Status) -> Text? {
+  is_reported = @absences.has(entry.slot)
+  match status {
+    :rejected if @listed_rejected.has(entry) => none
+    :rejected => "rejected"
+    :confirmed if is_reported => none
+    :pending if not @is_taught(entry.slot) => "no_school"
+    :pending if @is_covered(entry.slot) => "period_taken"
+    :pending if @is_elsewhere(entry) => "two_places"
+    :pending if is_reported => "unconfirmed"
+    :pending | :confirmed => "no_absence"
+  }
+}
+
+pub fn Model.close(edit self, last_day: Int) -> Report {
+  var lines = List<Line>()
+  for substitute in Substitute.all {
+    for day in 1..=last_day { lines.push(@line(substitute, day, last_day)) }
+  }
+
+  lines.retain(line => line.cents != 0)
+  uncovered = @absences
+    .filter(slot => slot.day <= last_day and @is_open(slot.teacher.school, slot.day))
+    .filter(slot => not @is_covered(slot) and not @listed_uncovered.has(slot))
+    .sorted_by(slot => (slot.day, slot.teacher.id, slot.period))
+  unsupported = @entries
+    .filter_map((entry, status) => @why_unpaid(entry, status).map(why => (entry, why)))
+    .filter(((entry, _)) => entry.slot.day <= last_day)
+    .sorted_by(
+      ((entry, _)) => (
+        entry.slot.day,
+        entry.slot.teacher.id,
+        entry.substitute.id,
+        entry.slot.period,
+      )
+    )
+
+  @closed_through = last_day
+  @lines.extend(lines)
+  @listed_uncovered.extend(uncovered)
+  for (entry, why) in unsupported {
+    if why == "rejected" { @listed_rejected.push(entry) }
+  }
+
+  Report { lines, uncovered, unsupported }
+}
