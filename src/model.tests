@@ -24,10 +24,13 @@ pub table Substitute | id: Int {
 pub table Timetable | times: [(Int, Int)] {
   early             | [(480, 540), (540, 600), (600, 660)]
   late              | [(570, 660), (660, 750), (840, 930)]
+  short             | [(510, 555), (555, 690)]
 }
 
 pub table Tariff | daily: Int | long_term: Int | full_day: Int | run_length: Int {
   usual          | 100_00     | 150_00         | 180           | 3
+  raised         | 110_01     | 170_00         | 120           | 2
+  strict         | 90_00      | 130_01         | 240           | 4
 }
 
 pub data Slot { day: Int, teacher: Teacher, period: Int }
@@ -124,9 +127,30 @@ pub fn Model.confirm(edit self, claims: [Claim]) -> Bool {
 
 pub fn Model.reject(edit self, entry: Claim) { @entries[entry] = :rejected }
 
+pub fn Model.withdraw_entry(edit self, entry: Claim) -> Bool {
+  if @entries.get(entry) != :pending { return false }
+  @entries.retain((each, _) => each != entry)
+  true
+}
+
+pub fn Model.withdraw_absence(edit self, slot: Slot) -> Bool {
+  if @is_covered(slot) { return false }
+  @absences.retain(each => each != slot)
+  true
+}
+
 pub fn Model.add_holiday(edit self, holiday: Holiday) -> Bool {
   next = Model { ..copy self, holidays: @holidays + [holiday] }
   if not @confirmed().all(each => next.is_taught(each.slot)) { return false }
+  self = next
+  true
+}
+
+pub fn Model.set_schedule(edit self, school: School, day: Int, timetable: Timetable) -> Bool {
+  var next = copy self
+  next.schedules[(school, day)] = timetable
+  if @entries.any((each, _) => next.minutes(each.slot).is_empty()) { return false }
+  if @confirmed().any(each => next.is_elsewhere(each)) { return false }
   self = next
   true
 }

@@ -44,10 +44,16 @@ type Step =
   | hand_in(Job)
   | confirm(Pick)
   | reject(Pick)
+  | withdraw_entry(Pick)
+  | withdraw_absence(Pick)
   | add_holiday(School?, Day, Days)
+  | remove_holiday(Pick)
+  | set_schedule(School, Day, Timetable)
+  | set_rates(Day, Tariff)
+  | remove_rates(Pick)
   | close(Days)  // This many days after the last close.
 
-type Steps = List<Step> where it.size <= 24
+type Steps = List<Step> where it.size <= 40
 
 // ## The server beside the model
 
@@ -56,6 +62,7 @@ data World {
   teachers: List<Person>,
   substitutes: List<Person>,
   model: Model = Model {},
+  holiday_ids: List<Int> = [],  // In the order of the model's holidays.
   payrolls: List<Reply> = [],
 }
 
@@ -141,10 +148,39 @@ fn World.take_step(edit self, step: Step) {
       expect @secretary(entry).reject([@entry_id(entry)]).status() == 204
       @model.reject(entry)
     }
+    :withdraw_entry(pick) => {
+      entry = picked(@model.entries.keys(), pick) else return
+      reply = @substitutes[Int(entry.substitute)].client.delete("/entries/{@entry_id(entry)}")
+      agree(reply, 204, @model.withdraw_entry(entry))
+    }
+    :withdraw_absence(pick) => {
+      slot = picked(@model.absences, pick) else return
+      teacher = @teachers[Int(slot.teacher)].client
+      id = id_in(teacher.get(on_day("/absences", slot.day)), slot)
+      agree(teacher.delete("/absences/{id}"), 204, @model.withdraw_absence(slot))
+    }
     :add_holiday(school, first_day, days) => {
       last_day = first_day + days - 1
       reply = district.declare_holiday(date(first_day), date(last_day), school?.id)
       agree(reply, 201, @model.add_holiday(model.Holiday { school, first_day, last_day }))
+      if reply.status() == 201 { @holiday_ids.push(reply.int_at("id")) }
+    }
+    :remove_holiday(pick) => if not @holiday_ids.is_empty() {
+      at = pick % @holiday_ids.size
+      expect office().delete("/holidays/{@holiday_ids.remove(at)}").status() == 204
+      @model.holidays.remove(at)
+    }
+    :set_schedule(school, day, timetable) => {
+      agree(put_schedule(school, day, timetable), 204, @model.set_schedule(school, day, timetable))
+    }
+    :set_rates(day, tariff) => {
+      expect put_rates(day, tariff).status() == 204
+      @model.tariffs[day] = tariff
+    }
+    :remove_rates(pick) => {
+      day = picked(@model.tariffs.keys()[1..], pick) else return  // The first rates stay.
+      expect office().delete("/rates/{date(day)}").status() == 204
+      @model.tariffs.retain((each, _) => each != day)
     }
     :close(days) => @close(days)
   }
@@ -252,4 +288,30 @@ const ending: List<Step> = [:close(3), :close(3), :report(job(:ann, :tom, 5, :se
 test "the server and the model agree on every request and every payroll" (steps: Steps) {
   set_time_limit(10m)
   play(opening + steps + ending)
+}
+
+test "each kind of correction to a closed day is settled by the next payroll" {
+  var steps = opening + ending
+  for correction in [
+    Step.set_rates(5, :raised),
+    :set_rates(8, :strict),
+    :remove_rates(1),
+    :set_schedule(:oak, 9, :short),
+    :set_schedule(:oak, 8, :early),
+    :set_schedule(:oak, 3, :late),
+    :set_schedule(:elm, 8, :early),  // Refused, since Ann is at Oak then.
+    :remove_rates(0),
+    :remove_holiday(0),
+    :withdraw_absence(0),  // Refused, until its entry is rejected.
+    :reject(0),
+    :withdraw_absence(0),
+    :confirm(0),
+    :reject(0),
+    :hand_in(job(:bo, :tom, 3, :whole_day)),
+    :withdraw_entry(1),
+  ] {
+    steps.extend([correction, :close(1)])
+  }
+
+  play(steps)
 }
