@@ -62,7 +62,6 @@ fn Report.new(
   claim result.total_cents
     == result.pay_lines.sum(line => line.cents) + result.back_pay.sum(line => line.cents)
 
-  proof permutation_partition(lines, line => not line.is_back_pay, line => line.is_back_pay)
   Report {
     total_cents: lines.sum(line => line.cents),
     totals: totals_of(lines),

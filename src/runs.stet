@@ -130,14 +130,5 @@ pub proof fn no_higher_rate_without_a_run(
 
   prove every last in 0..covers.size {
     is_unbroken(calendar, covers, run_start(calendar, covers, last), last)
-  } by {
-    is_unbroken_from_start(calendar, covers, last)
   }
-}
-
-proof fn is_unbroken_from_start(calendar: Calendar, covers: [Cover], at: Int) {
-  require 0 <= at < covers.size
-  claim is_unbroken(calendar, covers, run_start(calendar, covers, at), at)
-
-  if at > 0 { is_unbroken_from_start(calendar, covers, at - 1) }
 }

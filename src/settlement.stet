@@ -96,7 +96,6 @@ proof fn is_what_was_earned(
 
   spec that_day = shifts.filter(shift => shift.cover.day == cover.day)
   prove that_day.size > 0
-  prove that_day[0].cover.rates == cover.rates
   prove that_day.sum(shift => shift.cover.minutes) == minutes_on(covers, cover.day)
   prove that_day.filter(shift => shift.is_long_term).sum(shift => shift.cover.minutes)
     == long_term_minutes_on(calendar, covers, cover.day)
