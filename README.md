@@ -72,23 +72,46 @@ A report has `totals` by substitute, `pay_lines` for its own days, `back_pay` fo
 **Proved,** for the rows that the calculation is given:
 - The check before a confirmation finds a conflict exactly when the period already has a substitute,
   or this one is confirmed for any of the same minutes.
+- School days are exactly the weekdays that aren't a holiday of that school or of the district.
 - A day is long-term exactly when its run gets long enough, and then so is each day of that run. Only a
-  missed school day breaks a run, and a holiday is never a school day.
-- A date pays at most one long-term day, and any work pays at least half an ordinary day. A full day
-  that's all ordinary, or all long-term, pays exactly that rate. More minutes, or more of them long-
-  term, never pay less.
-- A close's lines, added to what was paid before, come to exactly what each date is priced at, and to
-  nothing for a date with no work.
-- The rates found for a day are the latest that had started by then.
+  missed school day breaks a run, and nobody has the higher rate without an unbroken one.
+- Each day is priced at the latest rates that had started by then.
+- A close's lines, added to what was paid before, come to exactly the price of each date's minutes
+  and long-term minutes at all schools together. That holds for half, full and mixed days.
+- So a date with work ends up paid at least half an ordinary day and at most one long-term day, and
+  a date with none is paid nothing. More minutes, or more of them long-term, never have a lower price.
+- A report has each line once, in `pay_lines` or `back_pay`. They add up to `total_cents`, and so do
+  its `totals`.
 
-**Enforced by the database,** and tested: a period has one confirmed substitute, nobody is confirmed
-for two places at once, and a closed payroll's rows can't be changed, deleted or added to.
+**Proved of every route:** it confirms an entry only once the same transaction has found a school day
+and no conflict. It withdraws an absence or adds a holiday only once that transaction has looked for
+confirmed work and found none. These claims are about calls of the three functions that make those
+changes. They can't see what a statement does, so they'd miss one that confirms entries by itself.
 
-**Only tested:** the SQL that matches entries to absences and that loads and saves all of the above,
-that the other weekdays are school days, adding up a date's minutes, the exact price of half and
-mixed days, the uncovered and unsupported lists, and who may see and do what. Generated histories
-are compared with plain models, and other tests race confirmations and closes, and crash the server
-during a close.
+**Checked at run time by the database,** and tested by statements that go around the routes:
+- A period has one confirmed substitute, and nobody is confirmed for two places at once.
+- A confirmed entry is on a weekday, and each decision names a secretary of the entry's school.
+- An absence or a holiday can't be moved.
+- A closed payroll's rows can't be changed, deleted or added to.
+- A new payroll ends after the others, and pays for no day after its own last. Just the days that
+  were closed already are back pay. Each line's `paid_before_cents` is what earlier payrolls paid
+  that substitute for that date, and its `cents` make that up to `earned_cents`.
+
+The database doesn't stop another program from deleting a confirmed entry's absence, or from putting
+a holiday and confirmed work on one day. Rules for those made concurrent writes take 25% to 90% longer.
+The order of the rows that runs are found in is checked on every close.
+
+**Only tested:**
+- All of the SQL, which includes matching entries to absences, adding up a teacher's periods, and
+  keeping entries' times in step with schedules. So are copying rows into the calculation and lines
+  out of it, each substitute's own total, the uncovered and unsupported lists, and that a valid
+  request is accepted. Generated histories, with withdrawals and with corrected rates, schedules and
+  holidays, are compared with a plain model on every request and every field of every report.
+- Races: a confirmation with another, a close, a holiday, a schedule or a withdrawal, a timesheet
+  with a schedule, and two closes. Another test crashes the server during a close.
+- Who may see and do what, on every route. No reply to a teacher, a secretary or another substitute
+  changes with a substitute's pay lines. But the rates are public, so whoever may see someone's
+  entries can work out roughly what they earn.
 
 A close reads the district's whole history. With 5,000 teachers and three years of it (1.2 million
 absent periods), one takes about 13 seconds and under 100 MB. slow/large-district.py measures that.
