@@ -1,8 +1,8 @@
 import keys
 import server/scenarios { Reply }
 import ./district {
-  add_elm, add_oak, add_person, claim_periods, close_payroll, declare_holiday, office, with_rates,
-  work,
+  add_elm, add_oak, add_person, claim_periods, close_payroll, declare_holiday, office, put_schedule,
+  with_rates, work,
 }
 
 with scenarios
@@ -31,6 +31,18 @@ test "an uncovered period is listed once, unless it's a holiday or after the clo
     expect uncovered_in(close_payroll("2027-02-05")) == [2]
     _ = oak.teacher.report(monday, [5])
     expect uncovered_in(close_payroll("2027-02-12")) == [5, 4]
+  })
+}
+
+test "a period that the day's schedule leaves out isn't uncovered, unless it's put back" {
+  with_rates(() => {
+    oak = add_oak()
+    _ = oak.teacher.report(monday, [1, 2, 3])
+    expect put_schedule(oak.id, monday, [("08:00", "09:00")]).status() == 204
+    expect uncovered_in(close_payroll("2027-02-05")) == [1]
+
+    expect put_schedule(oak.id, monday, [("08:00", "09:00"), ("09:00", "10:00")]).status() == 204
+    expect uncovered_in(close_payroll("2027-02-12")) == [2]
   })
 }
 
