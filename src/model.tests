@@ -246,7 +246,7 @@ pub fn Model.close(edit self, last_day: Int) -> Report {
 
   lines.retain(line => line.cents != 0)
   uncovered = @absences
-    .filter(slot => slot.day <= last_day and @is_open(slot.teacher.school, slot.day))
+    .filter(slot => slot.day <= last_day and @is_taught(slot))
     .filter(slot => not @is_covered(slot) and not @listed_uncovered.has(slot))
     .sorted_by(slot => (slot.day, slot.teacher.id, slot.period))
   unsupported = @entries
