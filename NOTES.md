@@ -52,8 +52,8 @@ service does today.
 - While an entry is confirmed, its absence can't be withdrawn, and its day can't become a holiday.
 - A substitute can only withdraw a pending entry. A secretary can reverse any decision.
 - A schedule is refused if it leaves out a period that has an entry, or would put a confirmed
-  substitute in two places. It doesn't change absences, so one for a period that it leaves out is
-  still listed as uncovered.
+  substitute in two places.
+- An absence isn't uncovered while a holiday or a schedule has called its period off.
 - An uncovered period is listed once, by the first close that finds it with no confirmed substitute.
   A rejected entry is listed once too. Any other unpaid entry is listed by every close.
 - ADMIN_TOKEN can only be revoked by changing the setting.

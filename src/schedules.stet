@@ -47,6 +47,26 @@ pub fn find_periods(edit tx: Tx, school_id: Int, day: Date, wanted: Periods?) ->
   bells.filter(bell => numbers.has(bell.period))
 }
 
+data Numbered is Row { school_id: Int, first_day: Date, periods: List<Int> }
+
+// Every school's schedules, oldest first. A close looks periods up here, since Postgres can take
+// many minutes to join the schedules to a district's absences.
+pub type History { by_school: Map<Int, List<Numbered>> }
+
+pub fn load_history(edit tx: Tx) -> History {
+  all = tx.all<Numbered>("""
+    select school_id, first_day, array_agg(period) as periods from {access.bells()}
+    group by school_id, first_day order by first_day
+    """)
+  History { by_school: all.group_by(each => each.school_id) }
+}
+
+pub fn History.has_period(self, school_id: Int, day: Date, period: Int) -> Bool {
+  schedules = @by_school.get(school_id) else return false
+  in_force = schedules.last_where(each => each.first_day <= day) else return false
+  in_force.periods.has(period)
+}
+
 type BellTime = TimeOfDay where it.second == 0 and it.ms == 0, "must be a whole minute"
 data Period is Json { period: PeriodNumber, starts: BellTime, ends: BellTime }
 data Schedule is Json { periods: List<Period> }

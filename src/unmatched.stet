@@ -7,6 +7,7 @@ import server/db { Tx }
 import ./access { PayOffice }
 import ./holidays
 import ./matching { Conflict, Entry, Status }
+import ./schedules
 
 pub data Uncovered { teacher_id: Int, school_id: Int, day: Date, period: Int }
 pub Uncovered is Json
@@ -29,8 +30,12 @@ pub fn uncovered(office: PayOffice, edit tx: Tx, last_day: Date) -> List<Uncover
     order by day, teacher_id, period
     """)
 
-  // A snow day may have been declared after the absence was reported.
-  periods.filter(each => calendar.is_school_day(each.school_id, each.day.day_number()))
+  // A snow day or an early release may have been declared after the absence was reported.
+  history = schedules.load_history(edit tx)
+  periods.filter(
+    each => calendar.is_school_day(each.school_id, each.day.day_number())
+      and history.has_period(each.school_id, each.day, each.period)
+  )
 }
 
 pub type Reason = rejected | no_school | period_taken | two_places | no_absence | unconfirmed
