@@ -4,7 +4,8 @@ import server/db
 import server/scenarios
 import server/test_db
 import ./district {
-  add_elm, add_oak, add_person, claim_periods, declare_holiday, put_schedule, with_server,
+  add_elm, add_oak, add_person, claim_periods, close_payroll, declare_holiday, put_schedule,
+  with_rates, with_server, work,
 }
 
 with scenarios
@@ -116,5 +117,31 @@ test "a corrected schedule moves its entries, unless that puts someone in two pl
     expect put_schedule(oak.id, friday, [("09:00", "10:00"), ("10:00", "11:01")]).status() == 409
     expect put_schedule(oak.id, friday, [("09:00", "10:00"), ("10:00", "11:00")]).status() == 204
     expect test_db.rows("select starts from entry order by id") == [["540"], ["600"], ["660"]]
+  })
+}
+
+test "an entry that isn't confirmed doesn't keep an early release off the schedule" {
+  with_rates(() => {
+    (oak, ann) = (add_oak(), add_person("ann", :substitute))
+    _ = work(ann, oak, friday, [1, 2, 3, 4])
+    not_held = claim_periods(ann, oak.teacher, friday, [5, 6])
+    expect oak.secretary.reject(not_held[..1]).status() == 204
+
+    short = [("08:00", "08:30"), ("08:30", "09:00"), ("09:00", "09:30"), ("09:30", "10:00")]
+    expect put_schedule(oak.id, friday, short).status() == 204
+    for id in not_held {
+      expect oak.secretary.confirm([id]).text_at("code") == "no_such_period"
+    }
+
+    closed = close_payroll(friday)
+    expect closed.int_at("report.total_cents") == 50_00
+    expect closed.text_at("report.unsupported.0.reason") == "rejected"
+    expect closed.text_at("report.unsupported.1.reason") == "no_school"
+
+    // Once its period is put back, an entry can be confirmed, and has the new times.
+    expect put_schedule(oak.id, friday, short + [("10:00", "12:00")]).status() == 204
+    expect oak.secretary.confirm(not_held[..1]).status() == 204
+    expect oak.teacher.report(friday, [5]).status() == 201
+    expect close_payroll("2027-02-19").int_at("report.back_pay.0.minutes") == 240
   })
 }
