@@ -139,20 +139,24 @@ pub fn Model.withdraw_absence(edit self, slot: Slot) -> Bool {
   true
 }
 
-pub fn Model.add_holiday(edit self, holiday: Holiday) -> Bool {
-  next = Model { ..copy self, holidays: @holidays + [holiday] }
-  if not @confirmed().all(each => next.is_taught(each.slot)) { return false }
+// Only confirmed work can stand in the way of a correction to when school was held.
+fn Model.correct_to(edit self, take next: Model) -> Bool {
+  if not @confirmed().all(each => next.is_taught(each.slot) and not next.is_elsewhere(each)) {
+    return false
+  }
+
   self = next
   true
+}
+
+pub fn Model.add_holiday(edit self, holiday: Holiday) -> Bool {
+  @correct_to(Model { ..copy self, holidays: @holidays + [holiday] })
 }
 
 pub fn Model.set_schedule(edit self, school: School, day: Int, timetable: Timetable) -> Bool {
   var next = copy self
   next.schedules[(school, day)] = timetable
-  if @entries.any((each, _) => next.minutes(each.slot).is_empty()) { return false }
-  if @confirmed().any(each => next.is_elsewhere(each)) { return false }
-  self = next
-  true
+  @correct_to(next)
 }
 
 // ## Pay
