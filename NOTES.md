@@ -48,11 +48,11 @@ service does today.
 - An absence, a timesheet or a confirmation may come after its day is closed. The absence may come
   last of the three.
 - Reporting or claiming a period a second time adds nothing. A leave skips its days with no school.
-- Nothing can be claimed or confirmed for a day with no school.
+- Nothing can be claimed or confirmed for a day with no school, or a period that its schedule lacks.
 - While an entry is confirmed, its absence can't be withdrawn, and its day can't become a holiday.
 - A substitute can only withdraw a pending entry. A secretary can reverse any decision.
-- A schedule is refused if it leaves out a period that has an entry, or would put a confirmed
-  substitute in two places.
+- A schedule is refused if it leaves out a period that has a confirmed entry, or would put a
+  confirmed substitute in two places. A pending entry that it leaves out is listed as `no_school`.
 - An absence isn't uncovered while a holiday or a schedule has called its period off.
 - An uncovered period is listed once, by the first close that finds it with no confirmed substitute.
   A rejected entry is listed once too. Any other unpaid entry is listed by every close.

@@ -8,6 +8,7 @@ import server/verbs { Verbs }
 import ./access { Secretary }
 import ./holidays
 import ./matching { Entry, Status }
+import ./schedules
 
 pub fn add_routes(edit router: http.Router<Text>) {
   router.change("POST /entries/confirm", confirm)
@@ -25,6 +26,13 @@ fn confirm(secretary: Secretary, edit tx: Tx, chosen: Chosen) {
     if entry.status == :confirmed { continue }
     if not calendar.is_school_day(entry.school_id, entry.day.day_number()) {
       fail error.conflict("Entry {id} is for a day with no school.", code: "no_school")
+    }
+
+    if not schedules.has_period(edit tx, entry.school_id, entry.day, entry.period) {
+      fail error.conflict(
+        "Entry {id} is for a period that its day's schedule leaves out.",
+        code: "no_such_period",
+      )
     }
 
     match matching.conflict(entry, access.confirmed_near(edit tx, entry)) {

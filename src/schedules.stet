@@ -47,6 +47,10 @@ pub fn find_periods(edit tx: Tx, school_id: Int, day: Date, wanted: Periods?) ->
   bells.filter(bell => numbers.has(bell.period))
 }
 
+pub fn has_period(edit tx: Tx, school_id: Int, day: Date, period: Int) -> Bool {
+  bells_on(edit tx, school_id, day).any(bell => bell.period == period)
+}
+
 data Numbered is Row { school_id: Int, first_day: Date, periods: List<Int> }
 
 // Every school's schedules, oldest first. A close looks periods up here, since Postgres can take
@@ -110,16 +114,23 @@ fn retime_entries(office: PayOffice, edit tx: Tx, school_id: Int, first_day: Dat
     school_id = {school_id} and day >= {first_day} and day < coalesce({next_schedule}::date, 'infinity')
     """)
 
-  stranded = tx.one<Int>(
-    "select id from {entries} where period not in (select bell.period from {bells}) limit 1"
-  )
+  stranded = tx.one<Int>("""
+    select id from {entries}
+    where status = 'confirmed' and period not in (select bell.period from {bells}) limit 1
+    """)
   if stranded is some(id) {
-    fail error.conflict("Entry {id} is for a period that this leaves out.", code: "period_in_use")
+    fail error.conflict(
+      "Entry {id} is confirmed for a period that this leaves out.",
+      code: "period_in_use",
+    )
   }
 
+  // Any other entry that's left out keeps its old times. It can't be confirmed unless a schedule
+  // puts its period back, which gives it new ones.
   tx.execute("""
     update {entries}
     set (starts, ends) = (select bell.starts, bell.ends from {bells} where bell.period = entry.period)
+    where period in (select bell.period from {bells})
     """)
 }
 

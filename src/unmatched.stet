@@ -5,9 +5,10 @@ import sql { Row }
 import time { Date }
 import server/db { Tx }
 import ./access { PayOffice }
+import ./calendar { Calendar }
 import ./holidays
 import ./matching { Conflict, Entry, Status }
-import ./schedules
+import ./schedules { History }
 
 pub data Uncovered { teacher_id: Int, school_id: Int, day: Date, period: Int }
 pub Uncovered is Json
@@ -16,6 +17,7 @@ pub Uncovered is Row
 // Returns the absent periods with no confirmed substitute that no payroll has listed yet.
 pub fn uncovered(office: PayOffice, edit tx: Tx, last_day: Date) -> List<Uncovered> {
   calendar = holidays.load_calendar(edit tx)
+  history = schedules.load_history(edit tx)
   periods = tx.all<Uncovered>("""
     select teacher_id, school_id, day, period from {access.absences_for_office(office)}
     where day <= {last_day}
@@ -31,11 +33,11 @@ pub fn uncovered(office: PayOffice, edit tx: Tx, last_day: Date) -> List<Uncover
     """)
 
   // A snow day or an early release may have been declared after the absence was reported.
-  history = schedules.load_history(edit tx)
-  periods.filter(
-    each => calendar.is_school_day(each.school_id, each.day.day_number())
-      and history.has_period(each.school_id, each.day, each.period)
-  )
+  periods.filter(each => is_taught(calendar, history, each.school_id, each.day, each.period))
+}
+
+fn is_taught(calendar: Calendar, history: History, school_id: Int, day: Date, period: Int) -> Bool {
+  calendar.is_school_day(school_id, day.day_number()) and history.has_period(school_id, day, period)
 }
 
 pub type Reason = rejected | no_school | period_taken | two_places | no_absence | unconfirmed
@@ -43,12 +45,7 @@ pub Reason is Json
 pub Reason is Row
 
 // Why an entry isn't paid.
-table reason(
-  status: Status,
-  is_school_day: Bool,
-  conflict: Conflict?,
-  is_reported: Bool,
-) -> Reason {
+table reason(status: Status, is_taught: Bool, conflict: Conflict?, is_reported: Bool) -> Reason {
   :rejected  | _     | _                   | _     => :rejected
   :confirmed | _     | _                   | _     => :no_absence
   :pending   | false | _                   | _     => :no_school
@@ -77,6 +74,7 @@ data Unpaid is Row { entry: Entry, is_reported: Bool }
 // it until it's settled. A rejection settles it, and is listed once.
 pub fn unsupported(office: PayOffice, edit tx: Tx, last_day: Date) -> List<Unsupported> {
   calendar = holidays.load_calendar(edit tx)
+  history = schedules.load_history(edit tx)
   unpaid = tx.all<Unpaid>("""
     select entry.*, absence.id is not null as is_reported
     from {access.entries_for_office(office)}
@@ -95,7 +93,6 @@ pub fn unsupported(office: PayOffice, edit tx: Tx, last_day: Date) -> List<Unsup
     confirmed = access.confirmed_near(edit tx, timesheet[0].entry)
     for each in timesheet {
       entry = each.entry
-      is_school_day = calendar.is_school_day(entry.school_id, entry.day.day_number())
       periods.push(Unsupported {
         entry_id: entry.id,
         substitute_id: entry.substitute_id,
@@ -105,7 +102,7 @@ pub fn unsupported(office: PayOffice, edit tx: Tx, last_day: Date) -> List<Unsup
         period: entry.period,
         reason: reason(
           entry.status,
-          is_school_day,
+          is_taught(calendar, history, entry.school_id, entry.day, entry.period),
           matching.conflict(entry, confirmed),
           each.is_reported,
         ),
