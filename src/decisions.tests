@@ -114,7 +114,8 @@ test "a corrected schedule moves its entries, unless that puts someone in two pl
     expect oak.secretary.confirm(claim_periods(ann, oak.teacher, friday, [1, 2])).status() == 204
     expect elm.secretary.confirm(claim_periods(ann, elm.teacher, friday, [2])).status() == 204
     expect put_schedule(oak.id, friday, [("08:00", "09:00")]).text_at("code") == "period_in_use"
-    expect put_schedule(oak.id, friday, [("09:00", "10:00"), ("10:00", "11:01")]).status() == 409
+    clash = put_schedule(oak.id, friday, [("09:00", "10:00"), ("10:00", "11:01")])
+    expect clash.status() == 409 and clash.text_at("code") == "two_places"
     expect put_schedule(oak.id, friday, [("09:00", "10:00"), ("10:00", "11:00")]).status() == 204
     expect test_db.rows("select starts from entry order by id") == [["540"], ["600"], ["660"]]
   })
