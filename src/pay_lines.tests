@@ -96,8 +96,10 @@ fn World.new() -> World {
   World { campuses: [oak, elm], teachers, substitutes }
 }
 
+// A refusal says why in a code, which one that's left to the database doesn't.
 fn agree(reply: Reply, success: Int, is_accepted: Bool) {
   expect reply.status() == if is_accepted { success } else { 409 }
+  if not is_accepted { expect not reply.text_at("code").is_empty() }
 }
 
 data Listed is Json { id: Int, teacher_id: Int, period: Int }
