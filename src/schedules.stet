@@ -103,7 +103,7 @@ fn set_schedule(office: PayOffice, edit tx: Tx, school_id: Int, first_day: Day, 
 }
 
 // Entries have a copy of their period's times, for the constraint that keeps a substitute in one
-// place. If the new times would break it, the request gets a 409.
+// place.
 fn retime_entries(office: PayOffice, edit tx: Tx, school_id: Int, first_day: Date) {
   bells = access.bells().where("school_id = {school_id} and first_day = {first_day}")
   next_schedule = tx.one<Date>("""
@@ -127,11 +127,14 @@ fn retime_entries(office: PayOffice, edit tx: Tx, school_id: Int, first_day: Dat
 
   // Any other entry that's left out keeps its old times. It can't be confirmed unless a schedule
   // puts its period back, which gives it new ones.
-  tx.execute("""
+  _ = tx.execute_and_count("""
     update {entries}
     set (starts, ends) = (select bell.starts, bell.ends from {bells} where bell.period = entry.period)
     where period in (select bell.period from {bells})
-    """)
+    """) catch e {
+    if e.cause is not :duplicate("one_place_at_a_time") { fail e }
+    fail error.conflict("This would put a confirmed substitute in two places.", code: "two_places")
+  }
 }
 
 fn show_schedule(_: User, edit tx: Tx, school_id: Int, day: Day) -> Schedule {
