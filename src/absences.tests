@@ -53,3 +53,16 @@ test "only the teacher or the pay office reports or withdraws an absence" {
     expect oak.teacher.client.delete("/absences/{id}").status() == 204
   })
 }
+
+test "a teacher can't fill the years to come with absences" {
+  with_server(() => {
+    tom = add_oak().teacher.client
+    far = tom.post("/absences", `{"first_day":"9999-01-01","last_day":"9999-12-31"}`)
+    expect far.status() == 409 and far.text_at("code") == "too_far_ahead"
+    expect tom.get("/absences").int_at("items.size") == 0
+
+    // A whole year's leave can still be reported a year before it begins.
+    leave = tom.post("/absences", `{"first_day":"2028-03-01","last_day":"2029-03-01"}`)
+    expect leave.int_at("absences.size") == 262 * 6
+  })
+}
