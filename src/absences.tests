@@ -1,5 +1,7 @@
 import keys
+import time
 import server/scenarios
+import server/test_db
 import ./district { add_oak, add_person, declare_holiday, office, with_server }
 
 with scenarios
@@ -64,5 +66,22 @@ test "a teacher can't fill the years to come with absences" {
     // A whole year's leave can still be reported a year before it begins.
     leave = tom.post("/absences", `{"first_day":"2028-03-01","last_day":"2029-03-01"}`)
     expect leave.int_at("absences.size") == 262 * 6
+  })
+}
+
+type DaysAhead = Int where 0 <= it <= 1_500
+type Length = Int where 3 <= it <= 30  // Long enough to have a weekday.
+
+test "a leave is stored exactly when it ends within two years" (ahead: DaysAhead, days: Length) {
+  with_server(() => {
+    teacher = add_oak().teacher
+    last_day = time.date(Clock.now()).day_number() + ahead
+    body = json.object()
+      .put("teacher_id", teacher.id)
+      .put("first_day", time.Date.from_day_number(last_day - days + 1))
+      .put("last_day", time.Date.from_day_number(last_day))
+    reporter = if each(true, false) { teacher.client } else { office() }
+    _ = reporter.post("/absences", body.finish())
+    expect test_db.rows("select id from absence").is_empty() == (ahead > 731)
   })
 }
