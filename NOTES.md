@@ -57,5 +57,6 @@ service does today.
 - An uncovered period is listed once, by the first close that finds it with no confirmed substitute.
   A rejected entry is listed once too. Any other unpaid entry is listed by every close.
 - ADMIN_TOKEN can only be revoked by changing the setting.
-- Limits: dates from the year 2000, 366 days in a leave or a holiday, periods numbered 0 to 30, daily
-  rates up to $1,000,000, `long_term_days` up to 1,000, and 5,000 pending entries for a substitute.
+- Limits: dates from the year 2000, 366 days in a leave or a holiday, absences up to 731 days ahead,
+  periods numbered 0 to 30, daily rates up to $1,000,000, `long_term_days` up to 1,000, and 5,000
+  pending entries for a substitute.
