@@ -214,7 +214,8 @@ pub fn confirmed_near(edit tx: Tx, entry: Entry) -> List<Entry> {
     """)
 }
 
-pub fn entries_for_office(_: PayOffice) -> sql.Writable<Entries, sql.Everyone> { Entries.rows() }
+pub fn entries_for_office(_: PayOffice) -> sql.Rows<Entries> { Entries.rows().read_only() }
+pub fn entries_to_retime(_: PayOffice) -> sql.Writable<Entries, sql.Everyone> { Entries.rows() }
 
 pub fn is_confirmed(edit tx: Tx, teacher_id: Int, day: Date, period: Int) -> Bool {
   tx.one<Int>("""

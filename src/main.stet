@@ -43,6 +43,9 @@ claim before holidays.insert(_, _, new) inside db.change {
 
 // A new route can't get around those by a statement of its own.
 claim never uses access.entries_to_decide except [decisions.confirm, decisions.decide]
+claim never uses access.own_entries except [timesheets.submit, timesheets.withdraw]
+claim never uses access.entries_to_retime except [schedules.retime_entries]
+claim never uses access.bells_for_office except [schedules.set_schedule]
 claim never uses access.absences_to_report except [absences.report, absences.withdraw]
 claim never uses access.holidays_for_office except [holidays.insert, holidays.remove_holiday]
 

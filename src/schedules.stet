@@ -110,7 +110,7 @@ fn retime_entries(office: PayOffice, edit tx: Tx, school_id: Int, first_day: Dat
     select first_day from {access.bells()} where school_id = {school_id} and first_day > {first_day}
     order by first_day limit 1
     """)
-  entries = access.entries_for_office(office).where("""
+  entries = access.entries_to_retime(office).where("""
     school_id = {school_id} and day >= {first_day} and day < coalesce({next_schedule}::date, 'infinity')
     """)
 
