@@ -21,14 +21,16 @@ import ./schedules
 import ./schools
 import ./timesheets
 
-// Whichever route confirms an entry, the same transaction has found that it has no conflict, and
-// that its school is open that day and has that period.
+// Whichever route confirms an entry, the same transaction has found that it has no conflict with
+// the confirmed ones that it read, and that its school is open that day and has that period.
 claim before decisions.decide(_, _, id, status) inside db.change {
-  status != :confirmed or any matching.conflict(entry, _) returned none {
-    entry.id == id and any holidays.load_calendar(_) returned calendar {
-      calendar.is_school_day(entry.school_id, entry.day.day_number())
-        and schedules.has_period(_, entry.school_id, entry.day, entry.period) returned true
-    }
+  status != :confirmed or any matching.conflict(entry, others) returned none {
+    entry.id == id
+      and access.confirmed_near(_, entry) returned others
+      and schedules.has_period(_, entry.school_id, entry.day, entry.period) returned true
+      and any holidays.load_calendar(_) returned calendar {
+        calendar.is_school_day(entry.school_id, entry.day.day_number())
+      }
   }
 }
 

@@ -82,6 +82,15 @@ fn covers_of(rows: [Matched], history: [Dated]) -> List<Cover> {
     }
   }
 
+  // The calculation is given the work as it was matched.
+  claim if succeeds {
+    every at, cover in result {
+      cover.teacher_id == rows[at].teacher_id
+        and cover.school_id == rows[at].school_id
+        and cover.minutes == rows[at].minutes
+    }
+  }
+
   claim if succeeds { settlement.has_one_rate_a_day(result) }
 
   rows.map(each => each.cover(history))
