@@ -18,6 +18,14 @@ service does today.
    the pay office.
 5. **Who wins when two claims collide?** The one that's confirmed first. The other can't be
    confirmed until a secretary rejects the first.
+6. **Should a leave grow when a day or a period is added inside it?** It doesn't. If a holiday is
+   removed, or a schedule gains a period, the teacher has to report the leave again. Until then
+   that work is listed as `no_absence`, isn't paid, and may break a run. The alternative is to store
+   a leave as its dates, and work out its periods at each close.
+7. **Should an entry be listed each time it's rejected?** Only the first time. If it's then
+   confirmed, paid and rejected again, the payroll takes the pay back without listing it.
+8. **Does any school rotate its periods?** A schedule is refused unless its periods' numbers go up
+   with their times, so period 2 can't come before period 1.
 
 ## Rules that must always hold
 

@@ -75,7 +75,8 @@ A report has `totals` by substitute, `pay_lines` for its own days, `back_pay` fo
 - School days are exactly the weekdays that aren't a holiday of that school or of the district.
 - A day is long-term exactly when its run gets long enough, and then so is each day of that run. Only a
   missed school day breaks a run, and nobody has the higher rate without an unbroken one.
-- Each day is priced at the latest rates that had started by then.
+- Each day is priced at the latest rates that had started by then, for the teacher, the school and
+  the minutes in its row.
 - A close's lines, added to what was paid before, come to exactly the price of each date's minutes
   and long-term minutes at all schools together. That holds for half, full and mixed days.
 - So a date with work ends up paid at least half an ordinary day and at most one long-term day, and
@@ -83,10 +84,12 @@ A report has `totals` by substitute, `pay_lines` for its own days, `back_pay` fo
 - A report has each line once, in `pay_lines` or `back_pay`. They add up to `total_cents`, and so do
   its `totals`.
 
-**Proved of every route:** it confirms an entry only once the same transaction has found a school day
-and no conflict. It withdraws an absence or adds a holiday only once that transaction has looked for
-confirmed work and found none. These claims are about calls of the three functions that make those
-changes. They can't see what a statement does, so they'd miss one that confirms entries by itself.
+**Proved of every route:** it confirms an entry only once the same transaction has found a school day,
+the period in that day's schedule, and no conflict with the confirmed entries that it read. It
+withdraws an absence or adds a holiday only once that transaction has looked for confirmed work and
+found none. These claims are about calls, and can't see what a statement does. main.stet names the
+only functions that may write an entry, an absence, a holiday or a schedule, and what those write is
+only tested.
 
 **Checked at run time by the database,** and tested by statements that go around the routes:
 - A period has one confirmed substitute, and nobody is confirmed for two places at once.
@@ -99,14 +102,16 @@ changes. They can't see what a statement does, so they'd miss one that confirms 
 
 The database doesn't stop another program from deleting a confirmed entry's absence, or from putting
 a holiday and confirmed work on one day. Rules for those made concurrent writes take 25% to 90% longer.
+Nor does it check that an entry's period and times are those of its day's schedule.
 The order of the rows that runs are found in is checked on every close.
 
 **Only tested:**
 - All of the SQL, which includes matching entries to absences, adding up a teacher's periods, and
-  keeping entries' times in step with schedules. So are copying rows into the calculation and lines
-  out of it, each substitute's own total, the uncovered and unsupported lists, and that a valid
-  request is accepted. Generated histories, with withdrawals and with corrected rates, schedules and
-  holidays, are compared with a plain model on every request and every field of every report.
+  keeping entries' times in step with schedules. So are copying holidays and earlier pay into the
+  calculation and lines out of it, each substitute's own total, the uncovered and unsupported lists,
+  and that a valid request is accepted. Generated histories, with withdrawals and with corrected
+  rates, schedules and holidays, are compared with a plain model on every request and every field of
+  every report.
 - Races: a confirmation with another, a close, a holiday, a schedule or a withdrawal, a timesheet
   with a schedule, and two closes. Another test crashes the server during a close.
 - Who may see and do what, on every route. No reply to a teacher, a secretary or another substitute
@@ -115,3 +120,8 @@ The order of the rows that runs are found in is checked on every close.
 
 A close reads the district's whole history. With 5,000 teachers and three years of it (1.2 million
 absent periods), one takes about 13 seconds and under 100 MB. slow/large-district.py measures that.
+With ten years, it takes about 30 seconds.
+
+Until a close ends, Postgres keeps the read locks of each write that overlaps it. At its default
+`max_pred_locks_per_transaction`, a couple of thousand such writes can use up the room for them. Some
+then get a 503, change nothing, and can be sent again.
