@@ -52,6 +52,20 @@ test "a confirmation races a schedule that would put its substitute in two place
   })
 }
 
+test "a confirmation races a schedule that leaves out its period, and one of them wins" {
+  set_time_limit(5m)
+  with_server(() => {
+    oak = add_oak()
+    ids = claim_periods(add_person("ann", :substitute), oak.teacher, friday, [2])
+    statuses = race(
+      () => oak.secretary.confirm(ids),
+      () => put_schedule(oak.id, friday, [("08:30", "10:00")]),
+    )
+    saved = count("select period from bell where starts = 510")
+    expect (statuses, confirmed_count(), saved) is ((204, 409), 1, 0) | ((409, 204), 0, 1)
+  })
+}
+
 test "a timesheet races a corrected schedule, and ends up with its times" {
   set_time_limit(5m)
   with_server(() => {
