@@ -2,30 +2,7 @@
 
 ## Open questions
 
-The spec is a brief. These are the choices that the district should confirm, each with what the
-service does today.
-
-1. **What is a run?** One substitute covering one teacher on consecutive school days. A day counts
-   if they were paid for at least one of that teacher's periods, so two people who share an absence
-   can each have a run. A single school day missed, for any reason, ends it.
-2. **What is a half day?** Any paid time at all, even one period. It's a full day once the minutes
-   at all schools together reach the pay office's threshold. Gaps between periods don't count.
-3. **What does a day pay if only part of it is long-term?** The long-term minutes are sized by
-   themselves. If they make a half day within a full one, one half is paid at each rate.
-4. **May a mistake be taken back once it's paid?** Yes. If a secretary rejects a period that was
-   paid, the next payroll has negative back pay. Otherwise, paying the right person would pay the
-   period twice. A substitute's total for a payroll can be negative, and collecting it is left to
-   the pay office.
-5. **Who wins when two claims collide?** The one that's confirmed first. The other can't be
-   confirmed until a secretary rejects the first.
-6. **Should a leave grow when a day or a period is added inside it?** It doesn't. If a holiday is
-   removed, or a schedule gains a period, the teacher has to report the leave again. Until then
-   that work is listed as `no_absence`, isn't paid, and may break a run. The alternative is to store
-   a leave as its dates, and work out its periods at each close.
-7. **Should an entry be listed each time it's rejected?** Only the first time. If it's then
-   confirmed, paid and rejected again, the payroll takes the pay back without listing it.
-8. **Does any school rotate its periods?** A schedule is refused unless its periods' numbers go up
-   with their times, so period 2 can't come before period 1.
+None.
 
 ## Rules that must always hold
 
@@ -42,8 +19,15 @@ service does today.
 
 - School days are Monday to Friday, apart from holidays. A run only crosses the summer if that's
   listed as a holiday. A holiday doesn't count toward a run's length.
+- A run is one substitute covering one teacher on consecutive school days. A day counts if they were
+  paid for at least one of that teacher's periods, so two people who share an absence can each have
+  a run. A single school day missed, for any reason, ends it.
 - A run becomes long-term on a day when its length reaches the `long_term_days` in force that day.
   A close only counts the days up to its own last day.
+- Any paid time at all, even one period, is a half day. It's a full day once the minutes at all
+  schools together reach the pay office's threshold. Gaps between periods don't count.
+- If only part of a day is long-term, those minutes are sized by themselves. If they make a half day
+  within a full one, one half is paid at each rate.
 - Each day is paid at its own day's rates. A half day is half of the daily rate, and a day's pay is
   rounded up to the cent. The long-term rate can't be below the daily one.
 - Rates, schedules and holidays may be corrected for past days. The next payroll has the difference,
@@ -58,7 +42,15 @@ service does today.
 - Reporting or claiming a period a second time adds nothing. A leave skips its days with no school.
 - Nothing can be claimed or confirmed for a day with no school, or a period that its schedule lacks.
 - While an entry is confirmed, its absence can't be withdrawn, and its day can't become a holiday.
+  A confirmation that races a withdrawal may end as `no_absence`.
 - A substitute can only withdraw a pending entry. A secretary can reverse any decision.
+- When two claims collide, the one that's confirmed first wins. The other can't be confirmed until a
+  secretary rejects the first.
+- If a secretary rejects a period that was paid, the next payroll has negative back pay. A
+  substitute's total for a payroll can be negative, and collecting it is left to the pay office.
+- A schedule lists its periods in order of time, with no overlap, and reads back in that order. Their
+  numbers may come in any order, but none twice. The reply to a report or a timesheet has a day's
+  periods in order of time, and a payroll's lists have them in order of number.
 - A schedule is refused if it leaves out a period that has a confirmed entry, or would put a
   confirmed substitute in two places. A pending entry that it leaves out is listed as `no_school`.
 - An absence isn't uncovered while a holiday or a schedule has called its period off.

@@ -3,7 +3,7 @@
 An HTTP service on Postgres for one school district. Teachers report absences by period, substitutes
 claim the periods they covered, and secretaries confirm them. Each payroll close prices every day
 afresh and pays the difference from earlier payrolls, so a late timesheet brings its back pay by
-itself. NOTES.md has the pay rules, and the questions that the district should settle.
+itself. NOTES.md has the pay rules.
 
 ## Running it
 
