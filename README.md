@@ -44,7 +44,7 @@ and pays a run of three days whose second timesheet is late:
 | Route | Who | What |
 |-|-|-|
 | `POST /schools` | pay office | `name` |
-| `PUT /schools/:id/schedules/:first_day` | pay office | The periods' times, from that day until the next schedule |
+| `PUT /schools/:id/schedules/:first_day` | pay office | The periods' times, from that day until the next schedule. Their numbers may come in any order |
 | `POST /holidays`, `DELETE /holidays/:id` | pay office | `first_day`, `last_day`, and `school_id` unless it's the whole district's |
 | `PUT`, `DELETE /rates/:first_day` | pay office | The rates and thresholds, from that day until the next ones |
 | `POST /accounts` | pay office | `name`, `role`, and `school_id` for a `teacher` or `secretary`. The other roles are `substitute` and `pay_office` |

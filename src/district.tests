@@ -42,17 +42,23 @@ pub fn declare_holiday(first_day: Str, last_day: Str, school_id: Int? = none) ->
   office().post("/holidays", body.put("school_id", school_id).finish())
 }
 
-// The periods are numbered from 1.
-pub fn put_schedule(school_id: Int, first_day: Str, times: [(Str, Str)]) -> Reply {
-  var periods = List<Text>()
-  for at, (starts, ends) in times {
-    periods.push(
-      json.object().put("period", at + 1).put("starts", starts).put("ends", ends).finish()
-    )
-  }
+// Each period has its number, its start and its end.
+pub fn put_periods(school_id: Int, first_day: Str, bells: [(Int, Str, Str)]) -> Reply {
+  periods = bells.map(((period, starts, ends)) => {
+    json.object().put("period", period).put("starts", starts).put("ends", ends).finish()
+  })
 
   office()
     .put("/schools/{school_id}/schedules/{first_day}", "\{\"periods\":[{periods.join(",")}]\}")
+}
+
+// The periods are numbered from 1.
+pub fn put_schedule(school_id: Int, first_day: Str, times: [(Str, Str)]) -> Reply {
+  put_periods(
+    school_id,
+    first_day,
+    List.filled_by(times.size, at => (at + 1, times[at].0, times[at].1)),
+  )
 }
 
 pub data Campus { id: Int, teacher: Person, secretary: Person }
@@ -84,6 +90,11 @@ pub fn add_oak() -> Campus {
 pub fn add_elm() -> Campus {
   add_campus("elm", [("09:30", "11:00"), ("11:00", "12:30"), ("14:00", "15:30")])
 }
+
+// Ash has two periods, which together make just a full day.
+pub const ash_times: [(Str, Str)] = [("08:00", "10:00"), ("10:15", "12:15")]
+
+pub fn add_ash() -> Campus { add_campus("ash", ash_times) }
 
 pub fn Person.report(self, day: Str, periods: [Int]) -> Reply {
   @client.post("/absences", json.object().put("first_day", day).put("periods", periods).finish())

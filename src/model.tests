@@ -20,11 +20,12 @@ pub table Substitute | id: Int {
   bo                 | 8
 }
 
-// The minutes when each period starts and ends, from period 1.
-pub table Timetable | times: [(Int, Int)] {
-  early             | [(480, 540), (540, 600), (600, 660)]
-  late              | [(570, 660), (660, 750), (840, 930)]
-  short             | [(510, 555), (555, 690)]
+// Each period's number, and the minutes when it starts and ends.
+pub table Timetable | bells: [(Int, Int, Int)] {
+  early             | [(1, 480, 540), (2, 540, 600), (3, 600, 660)]
+  late              | [(1, 570, 660), (2, 660, 750), (3, 840, 930)]
+  short             | [(1, 510, 555), (2, 555, 690)]
+  rotated           | [(3, 450, 480), (2, 480, 570), (1, 570, 630)]
 }
 
 pub table Tariff | daily: Int | long_term: Int | full_day: Int | run_length: Int {
@@ -72,8 +73,8 @@ fn Model.timetable(self, school: School, day: Int) -> Timetable {
 
 // Returns each minute of the period, or none of them if the school has no such period that day.
 fn Model.minutes(self, slot: Slot) -> List<Int> {
-  (starts, ends) =
-    @timetable(slot.teacher.school, slot.day).times.get(slot.period - 1) else return []
+  bells = @timetable(slot.teacher.school, slot.day).bells
+  (_, starts, ends) = bells.first_where(bell => bell.0 == slot.period) else return []
   List.filled_by(ends - starts, at => starts + at)
 }
 

@@ -69,8 +69,8 @@ data World {
 fn clock(minute: Int) -> Text { "{(minute / 60).zero_pad(2)}:{(minute % 60).zero_pad(2)}" }
 
 fn put_schedule(school: School, day: Int, timetable: Timetable) -> Reply {
-  times = timetable.times.map(((starts, ends)) => (clock(starts), clock(ends)))
-  district.put_schedule(school.id, date(day), times.map(each => (each.0[..], each.1[..])))
+  bells = timetable.bells.map(((period, starts, ends)) => (period, clock(starts), clock(ends)))
+  district.put_periods(school.id, date(day), bells.map(each => (each.0, each.1[..], each.2[..])))
 }
 
 fn put_rates(day: Int, tariff: Tariff) -> Reply {
@@ -316,4 +316,9 @@ test "each kind of correction to a closed day is settled by the next payroll" {
   }
 
   play(steps)
+}
+
+test "a payroll lists rotated periods in order of number" {
+  whole_day = job(:ann, :tom, 3, :whole_day)
+  play([:set_schedule(:oak, 3, :rotated), :report(whole_day), :hand_in(whole_day), :close(1)])
 }

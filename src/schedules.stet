@@ -21,7 +21,7 @@ pub type Minute = Int where 0 <= it < 24 * 60  // Since midnight.
 // A period includes the minute when it starts, and not the one when it ends.
 pub data Bell is Row { period: PeriodNumber, starts: Minute, ends: Minute }
 
-// Returns the periods in force at the school that day, in order.
+// Returns the periods in force at the school that day, in order of time.
 fn bells_on(edit tx: Tx, school_id: Int, day: Date) -> List<Bell> {
   tx.all<Bell>("""
     select period, starts, ends from {access.bells()}
@@ -78,16 +78,20 @@ data Schedule is Json { periods: List<Period> }
 fn minute_of(at: TimeOfDay) -> Minute { at.hour * 60 + at.minute }
 fn time_of(minute: Minute) -> BellTime { TimeOfDay.from_ms_since_midnight(minute * 60_000) }
 
+// This goes by the times alone, since a school may rotate its periods.
 fn Schedule.is_in_order(self) -> Bool {
-  @periods.all(each => each.starts < each.ends) and every i in 1..@periods.size {
-    @periods[i - 1].period < @periods[i].period and @periods[i - 1].ends <= @periods[i].starts
-  }
+  @periods.all(each => each.starts < each.ends)
+    and every i in 1..@periods.size { @periods[i - 1].ends <= @periods[i].starts }
 }
 
 fn set_schedule(office: PayOffice, edit tx: Tx, school_id: Int, first_day: Day, new: Schedule) {
   schools.check_exists(edit tx, school_id)
   if new.periods.is_empty() or not new.is_in_order() {
     fail error.bad_request("List one or more periods, in order and with no overlap.")
+  }
+
+  if Set.of(new.periods.map(each => each.period)).size < new.periods.size {
+    fail error.bad_request("Give each period a different number.")
   }
 
   bells = access.bells_for_office(office)

@@ -1,6 +1,10 @@
 import keys
 import server/scenarios
-import ./district { add_school, office, put_schedule, with_server }
+import server/test_db
+import ./district {
+  add_ash, add_campus, add_person, add_school, ash_times, claim_periods, close_payroll, office,
+  put_periods, put_schedule, with_rates, with_server, work,
+}
 
 with scenarios
 with Keys, keys.KeyChecks = district.fake_keys()
@@ -27,5 +31,47 @@ test "periods take whole minutes, and don't overlap" {
     expect put_schedule(oak, "2027-01-01", [("08:00", "08:50:30")]).status() == 400
     expect put_schedule(oak, "2027-01-01", [("08:00", "09:00"), ("08:59", "10:00")]).status() == 400
     expect put_schedule(oak + 1, "2027-01-01", [("08:00", "09:00")]).status() == 404
+  })
+}
+
+const monday: Str = "2026-10-05"
+const rotated: [(Int, Str, Str)] = [(2, "08:00", "10:00"), (1, "10:15", "12:15")]
+
+test "periods are listed in order of time, with their numbers in any order but none twice" {
+  with_server(() => {
+    ash = add_ash()
+    expect put_periods(ash.id, monday, rotated).status() == 204
+
+    twice = [(1, "08:00", "09:00"), (2, "09:00", "10:00"), (1, "10:15", "12:15")]
+    expect put_periods(ash.id, monday, twice).status() == 400
+    expect put_periods(ash.id, monday, rotated.reversed()).status() == 400
+    expect office().get("/schools/{ash.id}/schedules/{monday}").json_at("periods")
+      == `[{"period":2,"starts":"08:00:00","ends":"10:00:00"},`
+        + `{"period":1,"starts":"10:15:00","ends":"12:15:00"}]`
+  })
+}
+
+test "a rotated period collides with another school's by its times" {
+  with_rates(() => {
+    (ash, fir, ann) = (add_ash(), add_campus("fir", ash_times), add_person("ann", :substitute))
+    expect put_periods(ash.id, monday, rotated).status() == 204
+    for campus in [ash, fir] {
+      expect campus.teacher.client.post("/absences", `{"first_day":"2026-10-05"}`).status() == 201
+    }
+
+    expect ash.secretary.confirm(claim_periods(ann, ash.teacher, monday, [2])).status() == 204
+    at_fir = claim_periods(ann, fir.teacher, monday, [1, 2])
+    expect fir.secretary.confirm(at_fir[..1]).text_at("code") == "two_places"
+    expect fir.secretary.confirm(at_fir[1..]).status() == 204
+    expect close_payroll(monday).int_at("report.total_cents") == 100_00
+  })
+}
+
+test "two confirmed periods can swap their times" {
+  with_server(() => {
+    ash = add_ash()
+    _ = work(add_person("ann", :substitute), ash, monday, [1, 2])
+    expect put_periods(ash.id, monday, rotated).status() == 204
+    expect test_db.rows("select starts from entry order by period") == [["615"], ["480"]]
   })
 }
