@@ -1,8 +1,8 @@
 import keys
 import server/scenarios { Reply }
 import ./district {
-  add_elm, add_oak, add_person, claim_periods, close_payroll, declare_holiday, office, put_schedule,
-  with_rates, work,
+  add_ash, add_elm, add_oak, add_person, claim_periods, close_payroll, declare_holiday, office,
+  put_schedule, with_rates, work,
 }
 
 with scenarios
@@ -87,5 +87,28 @@ test "an entry is listed until it's settled, and a late absence pays it" {
     _ = oak.teacher.report(monday, [1])
     closed = close_payroll("2027-02-19")
     expect unsupported_in(closed).is_empty() and closed.int_at("report.back_pay.0.cents") == 50_00
+  })
+}
+
+test "an entry that's paid and then rejected again is listed as its pay is taken back" {
+  with_rates(() => {
+    ash = add_ash()
+    _ = ash.teacher.report("2026-10-19", [1])
+    ids = claim_periods(add_person("ann", :substitute), ash.teacher, "2026-10-19", [1])
+    expect ash.secretary.reject(ids).status() == 204
+    expect unsupported_in(close_payroll("2026-10-20")) == [(ids[0], :rejected)]
+
+    expect ash.secretary.confirm(ids).status() == 204
+    expect close_payroll("2026-10-21").int_at("report.total_cents") == 50_00
+
+    expect ash.secretary.reject(ids).status() == 204
+    taken_back = close_payroll("2026-10-22")
+    expect taken_back.int_at("report.back_pay.0.cents") == -50_00
+    expect unsupported_in(taken_back) == [(ids[0], :rejected)]
+
+    expect ash.secretary.reject(ids).status() == 204
+    last = close_payroll("2026-10-23")
+    expect last.int_at("report.total_cents") == 0 and unsupported_in(last).is_empty()
+    expect uncovered_in(last).is_empty()
   })
 }
