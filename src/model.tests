@@ -49,7 +49,7 @@ pub data Model {
   closed_through: Int = 2,
   lines: List<Line> = [],
   listed_uncovered: List<Slot> = [],
-  listed_rejected: List<Claim> = [],
+  listed_rejected: List<Claim> = [],  // And not confirmed since.
 }
 
 pub fn date(day: Int) -> Text { Date.from_day_number(20_849 + day).text() }
@@ -120,6 +120,7 @@ pub fn Model.confirm(edit self, claims: [Claim]) -> Bool {
     }
 
     next.entries[each] = :confirmed
+    next.listed_rejected.retain(listed => listed != each)
   }
 
   self = next

@@ -112,3 +112,27 @@ test "an entry that's paid and then rejected again is listed as its pay is taken
     expect uncovered_in(last).is_empty()
   })
 }
+
+// Before each of three closes, the secretary may confirm the entry, and may then reject it.
+test "a close explains the pay that it takes back, and repeats no rejection" {
+  set_time_limit(5m)
+  with_rates(() => {
+    ash = add_ash()
+    ids = work(add_person("ann", :substitute), ash, monday, [1])
+    var is_confirmed = true
+    for last_day in ["2027-02-05", "2027-02-12", "2027-02-19"] {
+      (confirms, rejects) = (each(true, false), each(true, false))
+      if confirms {
+        expect ash.secretary.confirm(ids).status() == 204
+        is_confirmed = true
+      }
+
+      if rejects { expect ash.secretary.reject(ids).status() == 204 }
+      closed = close_payroll(last_day)
+      is_listed = unsupported_in(closed).has((ids[0], :rejected))
+      if closed.int_at("report.total_cents") < 0 { expect is_listed }
+      expect is_listed == (is_confirmed and rejects)
+      if rejects { is_confirmed = false }
+    }
+  })
+}
