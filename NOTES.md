@@ -14,6 +14,7 @@ None.
 5. After each close, I've been paid exactly what I've earned so far, however late my timesheets were.
 6. A closed payroll never changes.
 7. Only the pay office and I can see my pay, and a secretary decides only for their own school.
+8. When a paid entry is rejected and stays so, the next close lists it.
 
 ## Other rules
 
@@ -55,7 +56,8 @@ None.
   confirmed substitute in two places. A pending entry that it leaves out is listed as `no_school`.
 - An absence isn't uncovered while a holiday or a schedule has called its period off.
 - An uncovered period is listed once, by the first close that finds it with no confirmed substitute.
-  A rejected entry is listed once too. Any other unpaid entry is listed by every close.
+- A close lists a rejected entry unless a payroll has already listed it as `rejected` and it hasn't
+  been confirmed since. Any other unpaid entry is listed by every close.
 - ADMIN_TOKEN can only be revoked by changing the setting.
 - Limits: dates from the year 2000, 366 days in a leave or a holiday, absences up to 731 days ahead,
   periods numbered 0 to 30, daily rates up to $1,000,000, `long_term_days` up to 1,000, and 5,000

@@ -39,6 +39,11 @@ and pays a run of three days whose second timesheet is late:
     call $SUE POST /entries/confirm '{"entry_ids": [5, 6]}'
     call $ADMIN_TOKEN POST /payrolls '{"last_day": "2026-10-23"}'   # back pay of $50, $150 and $50
 
+### Upgrading
+
+An entry from before rejections were counted doesn't say whether it was confirmed between two of
+them. If it may have been paid since a payroll listed it as rejected, the next close lists it again.
+
 ## Routes
 
 | Route | Who | What |
@@ -112,6 +117,8 @@ The order of the rows that runs are found in is checked on every close.
   and that a valid request is accepted. Generated histories, with withdrawals and with corrected
   rates, schedules and holidays, are compared with a plain model on every request and every field of
   every report.
+- That pay is never taken back for a rejection without the entry being listed, for every mix of
+  confirming and rejecting it before three closes.
 - Races: a confirmation with another, a close, a holiday, a schedule or a withdrawal, a timesheet
   with a schedule, and two closes. Another test crashes the server during a close.
 - Who may see and do what, on every route. No reply to a teacher, a secretary or another substitute

@@ -255,5 +255,31 @@ pub Migrations is db.Schema {
             references account (id, school_id, role)
         """,
     ),
+    // An entry counts the times that it has become rejected. A payroll that lists it copies the
+    // count, so that a later close can tell a new rejection from the one that was listed.
+    db.step(
+      "count_rejections",
+      "alter table entry add column rejections bigint not null default 0",
+    ),
+    db.step(
+      "count_listed_rejections",
+      "alter table unsupported_period add column rejections bigint not null default 0",
+    ),
+    // Older entries kept only their last decision. This counts it as a new rejection if the entry
+    // may have been paid since it was listed.
+    db.step(
+      "count_older_rejections",
+      """
+        update entry set rejections = 1
+        where status = 'rejected'
+          and exists (
+            select 1 from unsupported_period listed join payroll later on later.id > listed.payroll_id
+            where listed.entry_id = entry.id and listed.reason = 'rejected'
+              and later.closed_at <= entry.decided_at)
+          and exists (
+            select 1 from pay_line line
+            where line.substitute_id = entry.substitute_id and line.day = entry.day)
+        """,
+    ),
   ]
 }

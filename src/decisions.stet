@@ -56,6 +56,8 @@ fn reject(secretary: Secretary, edit tx: Tx, chosen: Chosen) {
 fn decide(secretary: Secretary, edit tx: Tx, id: Int, status: Status) {
   tx.must_change("""
     update {access.entries_to_decide(secretary)}
-    set status = {status}, decided_by = {secretary.id}, decided_at = now() where id = {id}
+    set status = {status}, decided_by = {secretary.id}, decided_at = now(),
+      rejections = rejections + ({status == :rejected} and status <> 'rejected')::integer
+    where id = {id}
     """)
 }

@@ -4,6 +4,7 @@ import json { Json }
 import sql { Row }
 import time { Date }
 import server/db { Tx }
+import server/row_ids
 import ./access { PayOffice }
 import ./calendar { Calendar }
 import ./holidays
@@ -63,15 +64,18 @@ pub data Unsupported {
   day: Date,
   period: Int,
   reason: Reason,
+  rejections: Int = 0,  // The entry's count when it was listed. It's saved, but not sent.
 }
 
-pub Unsupported is Json
+pub Unsupported is Json { skip rejections }
+pub Unsupported is row_ids.Searchable { skip rejections }
 pub Unsupported is Row
 
-data Unpaid is Row { entry: Entry, is_reported: Bool }
+data Unpaid is Row { entry: Entry, rejections: Int, is_reported: Bool }
 
 // Returns the entries that aren't paid. Someone may still be owed for one, so every payroll lists
-// it until it's settled. A rejection settles it, and is listed once.
+// it until it's settled. A rejection settles it, and is listed once each time that the entry
+// becomes rejected.
 pub fn unsupported(office: PayOffice, edit tx: Tx, last_day: Date) -> List<Unsupported> {
   calendar = holidays.load_calendar(edit tx)
   history = schedules.load_history(edit tx)
@@ -82,7 +86,8 @@ pub fn unsupported(office: PayOffice, edit tx: Tx, last_day: Date) -> List<Unsup
     where day <= {last_day} and (status <> 'confirmed' or absence.id is null)
       and not exists (
         select 1 from {access.unsupported_periods(office)} listed
-        where listed.entry_id = entry.id and listed.reason = 'rejected' and entry.status = 'rejected')
+        where listed.entry_id = entry.id and listed.reason = 'rejected' and entry.status = 'rejected'
+          and listed.rejections = entry.rejections)
     order by day, teacher_id, substitute_id, period
     """)
 
@@ -106,6 +111,7 @@ pub fn unsupported(office: PayOffice, edit tx: Tx, last_day: Date) -> List<Unsup
           matching.conflict(entry, confirmed),
           each.is_reported,
         ),
+        rejections: each.rejections,
       })
     }
   }
