@@ -42,6 +42,8 @@ pub fn declare_holiday(first_day: Str, last_day: Str, school_id: Int? = none) ->
   office().post("/holidays", body.put("school_id", school_id).finish())
 }
 
+pub fn remove_holiday(id: Int) -> Reply { office().delete("/holidays/{id}") }
+
 // Each period has its number, its start and its end.
 pub fn put_periods(school_id: Int, first_day: Str, bells: [(Int, Str, Str)]) -> Reply {
   periods = bells.map(((period, starts, ends)) => {
@@ -98,6 +100,13 @@ pub fn add_ash() -> Campus { add_campus("ash", ash_times) }
 
 pub fn Person.report(self, day: Str, periods: [Int]) -> Reply {
   @client.post("/absences", json.object().put("first_day", day).put("periods", periods).finish())
+}
+
+// With no periods, it's for all of them.
+pub fn Person.report_leave(self, first_day: Str, last_day: Str, periods: [Int] = []) -> Reply {
+  var body = json.object().put("first_day", first_day).put("last_day", last_day)
+  if not periods.is_empty() { body = body.put("periods", periods) }
+  @client.post("/absences", body.finish())
 }
 
 pub fn hand_in(substitute: Person, teacher: Person, day: Str, periods: [Int]) -> Reply {

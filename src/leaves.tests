@@ -1,0 +1,147 @@
+// A leave gains the days and the periods that are added inside it.
+import json { Json }
+import keys
+import time { Date }
+import server/scenarios { Reply }
+import ./district {
+  Campus, Person, add_ash, add_person, ash_times, claim_periods, close_payroll, declare_holiday,
+  office, put_schedule, remove_holiday, with_rates, with_server,
+}
+
+with scenarios
+with Keys, keys.KeyChecks = district.fake_keys()
+
+// The 5th is a Monday.
+fn october(day: Int) -> Text { "2026-10-{day.zero_pad(2)}" }
+
+fn holiday_on(day: Int, school_id: Int? = none) -> Int {
+  declare_holiday(october(day), october(day), school_id).int_at("id")
+}
+
+fn add_third_period(campus: Campus, day: Int) {
+  expect put_schedule(campus.id, october(day), ash_times + [("13:00", "14:00")]).status() == 204
+}
+
+fn cover(substitute: Person, campus: Campus, day: Int, periods: [Int]) {
+  ids = claim_periods(substitute, campus.teacher, october(day), periods)
+  expect campus.secretary.confirm(ids).status() == 204
+}
+
+data Listed is Json { teacher_id: Int, day: Date, period: Int }
+
+// Returns the day of the month and the number of each period in one of a reply's lists.
+fn periods_in(reply: Reply, list: Str) -> List<(Int, Int)> {
+  json.decode<List<Listed>>(reply.json_at(list)).map(each => (Int(each.day.day), each.period))
+}
+
+fn absences_of(teacher: Person) -> List<(Int, Int)> {
+  periods_in(teacher.client.get("/absences"), "items")
+}
+
+test "a leave gains a day whose holiday is removed" {
+  with_rates(() => {
+    (ash, ann, holiday) = (add_ash(), add_person("ann", :substitute), holiday_on(7))
+    expect ash.teacher.report_leave(october(5), october(8)).int_at("absences.size") == 6
+    expect remove_holiday(holiday).status() == 204
+    expect absences_of(ash.teacher).size == 8
+
+    for day in 5..=8 { cover(ann, ash, day, [1, 2]) }
+    closed = close_payroll(october(9))
+    expect closed.int_at("report.total_cents") == 600_00
+    expect closed.int_at("report.uncovered.size") == 0
+    expect closed.int_at("report.unsupported.size") == 0
+  })
+}
+
+test "a leave gains a day that's closed, and the closed payrolls don't change" {
+  with_rates(() => {
+    (ash, ann, holiday) = (add_ash(), add_person("ann", :substitute), holiday_on(7))
+    _ = ash.teacher.report_leave(october(6), october(8))
+    for day in [6, 8] { cover(ann, ash, day, [1, 2]) }
+    first = close_payroll(october(9))
+    expect first.int_at("report.total_cents") == 200_00
+
+    _ = remove_holiday(holiday)
+    second = close_payroll(october(12))
+    expect second.int_at("report.total_cents") == 0
+    expect periods_in(second, "report.uncovered") == [(7, 1), (7, 2)]
+
+    cover(ann, ash, 7, [1, 2])
+    third = close_payroll(october(13))
+    expect third.int_at("report.back_pay.size") == 3
+    expect [0, 1, 2].map(at => third.int_at("report.back_pay.{at}.cents")) == [50_00, 150_00, 50_00]
+    for closed in [first, second] {
+      expect office().get("/payrolls/{closed.int_at("payroll.id")}").body == closed.body
+    }
+  })
+}
+
+test "a leave gains a schedule's new period, unless it named its periods" {
+  with_rates(() => {
+    (ash, ann) = (add_ash(), add_person("ann", :substitute))
+    una = add_person("una", :teacher, ash.id)
+    _ = ash.teacher.report_leave(october(5), october(5))
+    _ = una.report(october(5), [1, 2])
+    times = [("08:00", "09:00"), ("09:00", "10:00"), ("10:15", "12:15")]
+    expect put_schedule(ash.id, october(5), times).status() == 204
+
+    cover(ann, ash, 5, [1, 2, 3])
+    closed = close_payroll(october(9))
+    expect closed.int_at("report.total_cents") == 100_00
+    expect closed.int_at("report.unsupported.size") == 0
+    uncovered = json.decode<List<Listed>>(closed.json_at("report.uncovered"))
+    expect uncovered.map(each => (each.teacher_id, each.period)) == [(una.id, 1), (una.id, 2)]
+  })
+}
+
+test "a date with a withdrawal gains nothing until it's reported again" {
+  with_server(() => {
+    ash = add_ash()
+    leave = ash.teacher.report_leave(october(5), october(7))
+    expect ash.teacher.client.delete("/absences/{leave.int_at("absences.3.id")}").status() == 204
+    add_third_period(ash, 5)
+    expected = [(5, 1), (5, 2), (5, 3), (6, 1), (7, 1), (7, 2), (7, 3)]
+    expect absences_of(ash.teacher) == expected
+
+    expect remove_holiday(holiday_on(6)).status() == 204
+    expect absences_of(ash.teacher) == expected
+    again = ash.teacher.report_leave(october(6), october(6))
+    expect periods_in(again, "absences") == [(6, 2), (6, 3)]
+  })
+}
+
+test "a day is gained only when its last holiday is removed" {
+  with_server(() => {
+    ash = add_ash()
+    var holidays = [holiday_on(7), holiday_on(7, ash.id)]
+    if each(true, false) { holidays.reverse() }
+    _ = ash.teacher.report_leave(october(6), october(8), [2])
+    _ = remove_holiday(holidays[0])
+    expect absences_of(ash.teacher) == [(6, 2), (8, 2)]
+    _ = remove_holiday(holidays[1])
+    expect absences_of(ash.teacher) == [(6, 2), (7, 2), (8, 2)]
+  })
+}
+
+test "a named period that the day's schedule lacks is skipped until a schedule has it" {
+  with_server(() => {
+    (ash, holiday) = (add_ash(), holiday_on(7))
+    add_third_period(ash, 8)
+    expect ash.teacher.report_leave(october(7), october(8), [1, 3]).status() == 201
+    expect remove_holiday(holiday).status() == 204
+    expect absences_of(ash.teacher) == [(7, 1), (8, 1), (8, 3)]
+    add_third_period(ash, 7)
+    expect absences_of(ash.teacher) == [(7, 1), (7, 3), (8, 1), (8, 3)]
+  })
+}
+
+test "a day from before the first schedule is gained once it has one" {
+  with_server(() => {
+    (ash, summer) = (add_ash(), declare_holiday("2026-07-01", "2026-07-31").int_at("id"))
+    expect ash.teacher.report_leave("2026-07-31", "2026-08-03").status() == 201
+    expect remove_holiday(summer).status() == 204
+    expect absences_of(ash.teacher) == [(3, 1), (3, 2)]
+    expect put_schedule(ash.id, "2026-07-01", ash_times[..1]).status() == 204
+    expect absences_of(ash.teacher) == [(31, 1), (3, 1), (3, 2)]
+  })
+}
