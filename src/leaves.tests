@@ -145,3 +145,58 @@ test "a day from before the first schedule is gained once it has one" {
     expect absences_of(ash.teacher) == [(31, 1), (3, 1), (3, 2)]
   })
 }
+
+// ## Any changes to the calendar, with no model
+
+type Day = Int where 8 <= it <= 12  // From Thursday to Monday.
+type PeriodCount = Int where 1 <= it <= 3
+type Change = add_holiday(Day, Bool) | remove_oldest_holiday | set_schedule(Day, PeriodCount)
+type Changes = List<Change> where it.size <= 12
+
+// `holidays` has the ids of those that are still listed.
+fn make_changes(campus: Campus, edit holidays: List<Int>, changes: [Change]) {
+  times = ash_times + [("13:00", "14:00")]
+  for change in changes {
+    match change {
+      :add_holiday(day, is_own) =>
+        holidays.push(holiday_on(day, if is_own { campus.id } else { none }))
+      :remove_oldest_holiday => if not holidays.is_empty() {
+        expect remove_holiday(holidays.remove(0)).status() == 204
+      }
+      :set_schedule(day, count) => {
+        expect put_schedule(campus.id, october(day), times[..count]).status() == 204
+      }
+    }
+  }
+}
+
+test "reporting before the calendar changes is as good as after" (before: Changes, after: Changes) {
+  set_time_limit(5m)
+  with_server(() => {
+    ash = add_ash()
+    var holidays: List<Int> = [holiday_on(9)]
+    periods: List<Int> = if each(true, false) { [] } else { [1] }
+    make_changes(ash, edit holidays, before)
+    expect ash.teacher.report_leave(october(7), october(13), periods).status() == 201
+    make_changes(ash, edit holidays, after)
+    expect periods_in(ash.teacher.report_leave(october(7), october(13), periods), "absences") == []
+  })
+}
+
+test "no change to the calendar brings back a withdrawn period" (changes: Changes, pick: u8) {
+  set_time_limit(5m)
+  with_server(() => {
+    ash = add_ash()
+    var holidays: List<Int> = [holiday_on(9)]
+    _ = ash.teacher.report_leave(october(8), october(12))
+    _ = ash.teacher.report_leave(october(8), october(12), [1, 2])
+    make_changes(ash, edit holidays, [:remove_oldest_holiday])
+
+    // Some of these were reported, and some were gained.
+    listed = ash.teacher.client.get("/absences")
+    at = pick % listed.int_at("items.size")
+    expect ash.teacher.client.delete("/absences/{listed.int_at("items.{at}.id")}").status() == 204
+    make_changes(ash, edit holidays, changes)
+    expect not absences_of(ash.teacher).has(periods_in(listed, "items")[at])
+  })
+}

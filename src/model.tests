@@ -39,7 +39,11 @@ pub data Claim { slot: Slot, substitute: Substitute }
 pub data Holiday { school: School?, first_day: Int, last_day: Int }
 pub type Status = pending | confirmed | rejected
 
+// A report. With no periods, it's for all of them.
+pub data Leave { teacher: Teacher, days: List<Int>, periods: List<Int> }
+
 pub data Model {
+  leaves: List<Leave> = [],  // Each loses a day when anything of the teacher's is withdrawn on it.
   absences: List<Slot> = [],
   entries: Map<Claim, Status> = Map(),
   holidays: List<Holiday> = [],
@@ -100,9 +104,30 @@ fn Model.is_elsewhere(self, entry: Claim) -> Bool {
 // ## Requests
 // Those that can be refused return whether they were accepted.
 
-pub fn Model.report(edit self, slots: [Slot]) -> Bool {
-  if not slots.all(slot => @is_taught(slot)) { return false }
-  for slot in slots { @absences.push_unique(slot) }
+// Every period of a leave that's taught is absent.
+fn Model.mark_absences(edit self) {
+  for leave in copy @leaves {
+    for day in leave.days {
+      for period in 0..=30 {
+        slot = Slot { day, teacher: leave.teacher, period }
+        if (leave.periods.is_empty() or leave.periods.has(period)) and @is_taught(slot) {
+          @absences.push_unique(slot)
+        }
+      }
+    }
+  }
+}
+
+pub fn Model.report(edit self, leave: Leave) -> Bool {
+  teacher = leave.teacher
+  school_days = leave.days.filter(day => @is_open(teacher.school, day))
+  if school_days.is_empty() { return false }
+  for day in school_days {
+    if not leave.periods.all(period => @is_taught(Slot { day, teacher, period })) { return false }
+  }
+
+  @leaves.push(leave)
+  @mark_absences()
   true
 }
 
@@ -138,6 +163,10 @@ pub fn Model.withdraw_entry(edit self, entry: Claim) -> Bool {
 pub fn Model.withdraw_absence(edit self, slot: Slot) -> Bool {
   if @is_covered(slot) { return false }
   @absences.retain(each => each != slot)
+  for edit leave in @leaves {
+    if leave.teacher == slot.teacher { leave.days.retain(day => day != slot.day) }
+  }
+
   true
 }
 
@@ -148,11 +177,17 @@ fn Model.correct_to(edit self, take next: Model) -> Bool {
   }
 
   self = next
+  @mark_absences()
   true
 }
 
 pub fn Model.add_holiday(edit self, holiday: Holiday) -> Bool {
   @correct_to(Model { ..copy self, holidays: @holidays + [holiday] })
+}
+
+pub fn Model.remove_holiday(edit self, at: Int) {
+  @holidays.remove(at)
+  @mark_absences()
 }
 
 pub fn Model.set_schedule(edit self, school: School, day: Int, timetable: Timetable) -> Bool {

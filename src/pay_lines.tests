@@ -3,7 +3,9 @@
 import keys
 import server/scenarios { Reply }
 import ./district { Campus, Person, add_person, office, with_server }
-import ./model { Claim, Line, Model, School, Slot, Substitute, Tariff, Teacher, Timetable, date }
+import ./model {
+  Claim, Leave, Line, Model, School, Slot, Substitute, Tariff, Teacher, Timetable, date,
+}
 
 with scenarios
 with Keys, keys.KeyChecks = district.fake_keys()
@@ -41,6 +43,7 @@ fn picked<T: Copy>(items: [T], pick: Pick) -> T? {
 type Step =
   | work(Job)  // Reports it, hands it in and confirms it.
   | report(Job)
+  | report_leave(Teacher, Day, Days, Periods?)
   | hand_in(Job)
   | confirm(Pick)
   | reject(Pick)
@@ -102,7 +105,7 @@ fn agree(reply: Reply, success: Int, is_accepted: Bool) {
   if not is_accepted { expect not reply.text_at("code").is_empty() }
 }
 
-data Listed is Json { id: Int, teacher_id: Int, period: Int }
+data Listed is Json { id: Int, teacher_id: Int, day: Text, period: Int }
 
 fn id_in(list: Reply, slot: Slot) -> Int {
   json.decode<List<Listed>>(list.json_at("items"))
@@ -137,7 +140,15 @@ fn World.take_step(edit self, step: Step) {
     }
     :report(job) => {
       reply = @teachers[Int(job.teacher)].report(date(job.day), job.periods.numbers)
-      agree(reply, 201, @model.report(job.slots()))
+      leave = Leave { teacher: job.teacher, days: [job.day], periods: job.periods.numbers }
+      agree(reply, 201, @model.report(leave))
+    }
+    :report_leave(teacher, first_day, days, named) => {
+      periods: List<Int> = if named is some(chosen) { chosen.numbers } else { [] }
+      (first, last) = (date(first_day), date(first_day + days - 1))
+      reply = @teachers[Int(teacher)].report_leave(first, last, periods)
+      leave = Leave { teacher, days: List.filled_by(days, at => first_day + at), periods }
+      agree(reply, 201, @model.report(leave))
     }
     :hand_in(job) => {
       (substitute, teacher) = (@substitutes[Int(job.substitute)], @teachers[Int(job.teacher)])
@@ -169,8 +180,8 @@ fn World.take_step(edit self, step: Step) {
     }
     :remove_holiday(pick) => if not @holiday_ids.is_empty() {
       at = pick % @holiday_ids.size
-      expect office().delete("/holidays/{@holiday_ids.remove(at)}").status() == 204
-      @model.holidays.remove(at)
+      expect district.remove_holiday(@holiday_ids.remove(at)).status() == 204
+      @model.remove_holiday(at)
     }
     :set_schedule(school, day, timetable) => {
       agree(put_schedule(school, day, timetable), 204, @model.set_schedule(school, day, timetable))
@@ -255,10 +266,20 @@ fn World.close(edit self, days: Days) {
   }
 }
 
+fn World.compare_absences(self) {
+  listed = json.decode<List<Listed>>(office().get("/absences?limit=500").json_at("items"))
+  expect listed.map(each => (each.teacher_id, each.day, each.period)).sorted()
+    == @model.absences.map(slot => (slot.teacher.id, date(slot.day), slot.period)).sorted()
+}
+
 fn play(steps: [Step]) {
   with_server(() => {
     var world = World()
-    for step in steps { world.take_step(step) }
+    for step in steps {
+      world.take_step(step)
+      world.compare_absences()
+    }
+
     for closed in world.payrolls {
       expect office().get("/payrolls/{closed.int_at("payroll.id")}").body == closed.body
     }
@@ -290,6 +311,30 @@ const ending: List<Step> = [:close(3), :close(3), :report(job(:ann, :tom, 5, :se
 test "the server and the model agree on every request and every payroll" (steps: Steps) {
   set_time_limit(10m)
   play(opening + steps + ending)
+}
+
+// Each of these leaves has a day or a period that it could gain.
+const leaves_with_gaps: List<Step> = [
+  :add_holiday(none, 4, 2),
+  :add_holiday(:oak, 5, 1),
+  :set_schedule(:oak, 4, :short),
+  :set_schedule(:elm, 8, :short),
+  :report_leave(:tom, 3, 3, none),
+  :report_leave(:una, 3, 3, :third),
+  :report_leave(:eve, 3, 3, :second),
+  :report_leave(:eve, 6, 3, none),
+  :report_leave(:tom, 8, 3, none),
+]
+
+test "the server and the model agree on what each leave gains" (steps: Steps) {
+  set_time_limit(10m)
+  closing_the_gaps: List<Step> = [
+    :remove_holiday(0),
+    :set_schedule(:oak, 4, :rotated),
+    :set_schedule(:elm, 8, :late),
+    :remove_holiday(0),
+  ]
+  play(leaves_with_gaps + steps + closing_the_gaps + ending)
 }
 
 test "each kind of correction to a closed day is settled by the next payroll" {
