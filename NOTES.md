@@ -2,7 +2,10 @@
 
 ## Open questions
 
-None.
+1. **Should a withdrawal stop a report that didn't name that period?** It does. If a teacher reports
+   periods 1 and 3 separately, and withdraws period 1 on a date that has no period 3 yet, the date
+   never gains it. Nothing of the second report was withdrawn, so rule 9 alone would say that it
+   does. The service follows the more specific rule on withdrawals, below.
 
 ## Rules that must always hold
 
@@ -15,6 +18,9 @@ None.
 6. A closed payroll never changes.
 7. Only the pay office and I can see my pay, and a secretary decides only for their own school.
 8. When a paid entry is rejected and stays so, the next close lists it.
+9. If a teacher's report was accepted and nothing of it was withdrawn, every period of it that's held
+   is absent, whether the holidays and schedules were set before the report or after.
+10. A withdrawn period never comes back unless it's reported again.
 
 ## Other rules
 
@@ -40,7 +46,13 @@ None.
   doesn't carry over to it.
 - An absence, a timesheet or a confirmation may come after its day is closed. The absence may come
   last of the three.
-- Reporting or claiming a period a second time adds nothing. A leave skips its days with no school.
+- Reporting or claiming a period a second time adds nothing.
+- A report covers all of its dates, and skips those with no school. When removing a holiday or
+  setting a schedule brings a period into being on one of them, even a closed one, that period is
+  absent as if it had been reported. A day that another holiday still covers gains nothing yet.
+- A report that named its periods gains only those, and skips any that the day's schedule lacks.
+- Once any of a teacher's periods on a date is withdrawn, that date gains nothing from the reports
+  made before the withdrawal. A later report counts as usual.
 - Nothing can be claimed or confirmed for a day with no school, or a period that its schedule lacks.
 - While an entry is confirmed, its absence can't be withdrawn, and its day can't become a holiday.
   A confirmation that races a withdrawal may end as `no_absence`.

@@ -41,6 +41,10 @@ and pays a run of three days whose second timesheet is late:
 
 ### Upgrading
 
+Absences that were stored before the `create_leave_day` migration stay as they are. They don't gain a
+day or a period that's added inside their leave, unless they're reported again. Stop any older build
+before that migration, since a period that it withdrew could come back. It won't start afterward.
+
 An entry from before rejections were counted doesn't say whether it was confirmed between two of
 them. If it may have been paid since a payroll listed it as rejected, the next close lists it again.
 

@@ -9,6 +9,7 @@ import server/verbs { Verbs }
 import ./access { Reporter, User }
 import ./holidays
 import ./inputs { Day, DayFilter, Paging, Periods }
+import ./leaves
 import ./schedules
 
 pub fn add_routes(edit router: http.Router<Text>) {
@@ -33,7 +34,8 @@ data Reported is Json { absences: List<Absence> }
 // year's notice.
 const max_days_ahead = 731
 
-// Skips the days with no school, and the periods that have been reported already.
+// Skips the days with no school, and the periods that have been reported already. The whole leave
+// is recorded, in case a day or a period is added inside it.
 fn report(reporter: Reporter, edit tx: Tx, new: Report) -> Created<Reported> {
   teacher_id = reporter.teacher_for(new.teacher_id)
   school_id = access.school_of_teacher(edit tx, teacher_id)
@@ -44,8 +46,8 @@ fn report(reporter: Reporter, edit tx: Tx, new: Report) -> Created<Reported> {
   }
 
   calendar = holidays.load_calendar(edit tx)
-  days = new.first_day.through(last_day)
-    .filter(day => { calendar.is_school_day(school_id, day.day_number()) })
+  dates = new.first_day.through(last_day)
+  days = dates.filter(day => { calendar.is_school_day(school_id, day.day_number()) })
   if days.is_empty() {
     fail error.conflict("There's no school then.", code: "no_school")
   }
@@ -60,6 +62,7 @@ fn report(reporter: Reporter, edit tx: Tx, new: Report) -> Created<Reported> {
       """))
   }
 
+  leaves.record(reporter, edit tx, teacher_id, school_id, dates, new.periods)
   Created(Reported { absences })
 }
 
@@ -74,6 +77,7 @@ fn withdraw(reporter: Reporter, edit tx: Tx, id: Int) {
     fail error.conflict("A substitute is confirmed for that period.", code: "work_confirmed")
   }
 
+  leaves.forget(reporter, edit tx, absence.teacher_id, absence.day)
   delete(reporter, edit tx, absence)
 }
 

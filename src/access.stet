@@ -178,6 +178,18 @@ pub fn absences_to_report(reporter: Reporter) -> sql.Writable<Absences, sql.Ever
 }
 
 pub fn absences_for_office(_: PayOffice) -> sql.Rows<Absences> { Absences.rows().read_only() }
+pub fn absences_to_grow(_: PayOffice) -> sql.Writable<Absences, sql.Everyone> { Absences.rows() }
+
+// ## Leaves
+
+pub type LeaveDays {}
+LeaveDays is tables.Shared { name = "leave_day" }
+
+pub fn leave_days_to_report(reporter: Reporter) -> sql.Writable<LeaveDays, sql.Everyone> {
+  LeaveDays.rows().where(if reporter.is_office { "true" } else { "teacher_id = {reporter.id}" })
+}
+
+pub fn leave_days_for_office(_: PayOffice) -> sql.Rows<LeaveDays> { LeaveDays.rows().read_only() }
 
 // ## Timesheet entries
 

@@ -281,5 +281,20 @@ pub Migrations is db.Schema {
             where line.substitute_id = entry.substitute_id and line.day = entry.day)
         """,
     ),
+    // An older build would withdraw an absence without deleting these rows, so it could come back.
+    db.step(
+      "create_leave_day",
+      """
+        create table leave_day (
+          teacher_id bigint not null,
+          school_id bigint not null,
+          day date not null,
+          periods integer[] not null,
+          reported_by bigint not null references account,
+          foreign key (teacher_id, school_id) references account (id, school_id),
+          primary key (teacher_id, day, reported_by));
+        create index leave_day_by_school on leave_day (school_id, day)
+        """,
+    ).block_rollback(),
   ]
 }

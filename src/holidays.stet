@@ -10,6 +10,7 @@ import server/verbs { Verbs }
 import ./access { PayOffice, User }
 import ./calendar { Calendar }
 import ./inputs { Day, Paging }
+import ./leaves
 import ./schools
 
 pub fn add_routes(edit router: http.Router<Text>) {
@@ -54,7 +55,12 @@ fn list_holidays(_: User, paging: Paging) -> Page<Holiday> {
 }
 
 fn remove_holiday(office: PayOffice, edit tx: Tx, id: Int) {
-  tx.must_change("delete from {access.holidays_for_office(office)} where id = {id}")
+  removed = error.found(
+    tx.execute_one<Holiday>(
+      "delete from {access.holidays_for_office(office)} where id = {id} returning *"
+    )
+  )
+  leaves.grow(office, edit tx, removed.school_id, removed.first_day, removed.last_day)
 }
 
 pub fn load_calendar(edit tx: Tx) -> Calendar {

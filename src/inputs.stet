@@ -10,8 +10,11 @@ pub type Name = Text where 1 <= it.char_count() <= 200
 // A list's `after` and `limit`, from the query string.
 pub type Paging = owned.Wanted<500>
 
-pub type PeriodNumber = Int where 0 <= it <= 30
+const last_period = 30
+pub type PeriodNumber = Int where 0 <= it <= last_period
 pub type Periods = List<PeriodNumber> where not it.is_empty(), "can't be empty"
+pub const all_periods: Periods = List.filled_by(last_period + 1, number => number)
+
 pub type Day = Date where it.year >= 2000, "must be in 2000 or later"
 
 pub fn check_span(first_day: Date, last_day: Date) {

@@ -14,6 +14,7 @@ import ./accounts
 import ./database
 import ./decisions
 import ./holidays
+import ./leaves
 import ./matching
 import ./payrolls
 import ./rate_history
@@ -43,12 +44,19 @@ claim before holidays.insert(_, _, new) inside db.change {
   holidays.confirmed_during(_, _, new) returned none
 }
 
+// Before an absence is withdrawn, its date is taken out of the teacher's leaves.
+claim before absences.delete(_, _, absence) inside db.change {
+  leaves.forget(_, _, absence.teacher_id, absence.day) called
+}
+
 // A new route can't get around those by a statement of its own.
 claim never uses access.entries_to_decide except [decisions.confirm, decisions.decide]
 claim never uses access.own_entries except [timesheets.submit, timesheets.withdraw]
 claim never uses access.entries_to_retime except [schedules.retime_entries]
 claim never uses access.bells_for_office except [schedules.set_schedule]
 claim never uses access.absences_to_report except [absences.report, absences.withdraw]
+claim never uses access.absences_to_grow except [leaves.grow]
+claim never uses access.leave_days_to_report except [absences.report, absences.withdraw]
 claim never uses access.holidays_for_office except [holidays.insert, holidays.remove_holiday]
 
 fn add_routes(edit router: http.Router<Text>) {

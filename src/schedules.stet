@@ -9,6 +9,7 @@ import server/http
 import server/verbs { Verbs }
 import ./access { PayOffice, User }
 import ./inputs { Day, PeriodNumber, Periods }
+import ./leaves
 import ./schools
 
 pub fn add_routes(edit router: http.Router<Text>) {
@@ -57,18 +58,26 @@ data Numbered is Row { school_id: Int, first_day: Date, periods: List<Int> }
 // many minutes to join the schedules to a district's absences.
 pub type History { by_school: Map<Int, List<Numbered>> }
 
-pub fn load_history(edit tx: Tx) -> History {
+// If a school is named, this loads only its schedules.
+pub fn load_history(edit tx: Tx, school_id: Int? = none) -> History {
+  var bells = access.bells()
+  if school_id is some(id) { bells = bells.where("school_id = {id}") }
   all = tx.all<Numbered>("""
-    select school_id, first_day, array_agg(period) as periods from {access.bells()}
+    select school_id, first_day, array_agg(period order by starts) as periods from {bells}
     group by school_id, first_day order by first_day
     """)
   History { by_school: all.group_by(each => each.school_id) }
 }
 
+// Returns the numbers of that day's periods, in order of time.
+pub fn History.periods_on(self, school_id: Int, day: Date) -> List<Int> {
+  schedules = @by_school.get(school_id) else return []
+  in_force = schedules.last_where(each => each.first_day <= day) else return []
+  in_force.periods
+}
+
 pub fn History.has_period(self, school_id: Int, day: Date, period: Int) -> Bool {
-  schedules = @by_school.get(school_id) else return false
-  in_force = schedules.last_where(each => each.first_day <= day) else return false
-  in_force.periods.has(period)
+  @periods_on(school_id, day).has(period)
 }
 
 type BellTime = TimeOfDay where it.second == 0 and it.ms == 0, "must be a whole minute"
@@ -103,19 +112,27 @@ fn set_schedule(office: PayOffice, edit tx: Tx, school_id: Int, first_day: Day, 
       """)
   }
 
-  retime_entries(office, edit tx, school_id, first_day)
+  // It's in force until the next schedule, if there is one.
+  last_day = tx.one<Date>("""
+    select first_day - 1 from {access.bells()} where school_id = {school_id} and first_day > {first_day}
+    order by first_day limit 1
+    """)
+  retime_entries(office, edit tx, school_id, first_day, last_day)
+  leaves.grow(office, edit tx, school_id, first_day, last_day)
 }
 
 // Entries have a copy of their period's times, for the constraint that keeps a substitute in one
 // place.
-fn retime_entries(office: PayOffice, edit tx: Tx, school_id: Int, first_day: Date) {
+fn retime_entries(
+  office: PayOffice,
+  edit tx: Tx,
+  school_id: Int,
+  first_day: Date,
+  last_day: Date?,
+) {
   bells = access.bells().where("school_id = {school_id} and first_day = {first_day}")
-  next_schedule = tx.one<Date>("""
-    select first_day from {access.bells()} where school_id = {school_id} and first_day > {first_day}
-    order by first_day limit 1
-    """)
   entries = access.entries_to_retime(office).where("""
-    school_id = {school_id} and day >= {first_day} and day < coalesce({next_schedule}::date, 'infinity')
+    school_id = {school_id} and day between {first_day} and coalesce({last_day}::date, 'infinity')
     """)
 
   stranded = tx.one<Int>("""

@@ -5,7 +5,7 @@ import server/db { Schema }
 import server/scenarios
 import server/test_db
 import ./database
-import ./district { add_person, close_payroll }
+import ./district { add_person, ash_times, close_payroll, office, put_schedule }
 import ./main
 
 with scenarios
@@ -60,5 +60,15 @@ test "a paid entry's second rejection is listed, whether it came before the upgr
     }
 
     expect close_payroll("2026-10-30").int_at("report.unsupported.size") == 0
+  })
+}
+
+test "an absence from before the upgrade grows only once it's reported again" {
+  after_upgrade(() => {
+    again = office().post("/absences", `{"teacher_id":2,"first_day":"2026-10-08"}`)
+    expect again.int_at("absences.size") == 0
+    expect put_schedule(1, "2026-08-01", ash_times).status() == 204
+    expect test_db.rows("select count(*) from absence where period = 1") == [["4"]]
+    expect test_db.rows("select day::text from absence where period = 2") == [["2026-10-08"]]
   })
 }
