@@ -27,6 +27,9 @@ create temp table job as
   where d % 7 < 5;
 insert into absence (teacher_id, school_id, day, period, reported_by)
   select teacher_id, 1 + teacher_id % 100, day, period, teacher_id from job;
+insert into leave_day (teacher_id, school_id, day, periods, reported_by)
+  select teacher_id, 1 + teacher_id % 100, day, array(select generate_series(0, 30)), teacher_id
+  from job where period = 1;
 insert into entry (substitute_id, teacher_id, school_id, day, period, starts, ends, status, decided_by)
   select substitute_id, teacher_id, 1 + teacher_id % 100, day, period, 420 + 60 * period,
     475 + 60 * period, case when day >= '2024-12-16' and mix % 2 = 0 then 'pending' else 'confirmed' end,
@@ -45,6 +48,11 @@ def call(token, method, path, body=None):
     except urllib.error.HTTPError as refusal:
         reply = refusal
     return reply.status, json.loads(reply.read() or "null")
+
+
+def run_sql(statements):
+    subprocess.run(["psql", "-q1", "-v", "ON_ERROR_STOP=1", os.environ["DATABASE_URL"]],
+                   input=statements, text=True, check=True)
 
 
 def timed(method, path, body=None):
@@ -69,9 +77,21 @@ def keep_working(n, stop, statuses):
             statuses[call(secretary, "POST", "/entries/" + decision, {"entry_ids": ids})[0]] += 1
 
 
+def grow_leaves():
+    """Gives every leave of 2025 its periods, and then one school another period in every year."""
+    holiday = call(OFFICE, "POST", "/holidays", {"first_day": "2025-01-07", "last_day": "2026-01-07"})[1]
+    run_sql("""insert into leave_day select teacher_id, school_id, day + 1099, periods, reported_by
+               from leave_day where day between '2022-01-04' and '2023-01-04'""")
+    periods = [{"period": n, "starts": f"{7 + n:02}:00", "ends": f"{7 + n:02}:55"} for n in range(1, 8)]
+    for request in (("DELETE", f"/holidays/{holiday['id']}"),
+                    ("PUT", "/schools/1/schedules/2022-01-01", {"periods": periods})):
+        began = time.time()
+        assert call(OFFICE, *request)[0] == 204
+        print(f"{request[0]} {request[1]}: {time.time() - began:.2f} s", flush=True)
+
+
 def run():
-    subprocess.run(["psql", "-q1", "-v", "ON_ERROR_STOP=1", os.environ["DATABASE_URL"]],
-                   input=HISTORY, text=True, check=True)
+    run_sql(HISTORY)
     first = timed("POST", "/payrolls", {"last_day": "2024-12-13"})
     assert timed("GET", f"/payrolls/{first['payroll']['id']}") == first
     timed("GET", "/payrolls/preview?last_day=2024-12-31")
@@ -92,6 +112,7 @@ def run():
             each.join()
     print("the secretaries' replies meanwhile:", dict(statuses))
     assert set(statuses) == {204}
+    grow_leaves()
 
 
 with open(os.path.join(os.environ.get("DATA", "."), "server.log"), "w") as log:

@@ -5,8 +5,8 @@ import tasks
 import server/scenarios { Reply }
 import server/test_db
 import ./district {
-  add_elm, add_oak, add_person, claim_periods, close_payroll, declare_holiday, hand_in,
-  put_schedule, with_rates, with_server,
+  add_ash, add_elm, add_oak, add_person, ash_times, claim_periods, close_payroll, declare_holiday,
+  hand_in, put_schedule, remove_holiday, with_rates, with_server, work,
 }
 
 with scenarios
@@ -104,5 +104,68 @@ test "a confirmation races the withdrawal of its entry, and one of them wins" {
     ids = claim_periods(ann, oak.teacher, friday, [1])
     statuses = race(() => oak.secretary.confirm(ids), () => ann.client.delete("/entries/{ids[0]}"))
     expect (statuses, confirmed_count()) is ((204, 409), 1) | ((404, 204), 0)
+  })
+}
+
+fn absent_on_friday() -> Int { count("select id from absence where day = '2027-02-12'") }
+
+test "a report races a change that adds to its leave, and covers that either way" {
+  set_time_limit(5m)
+  with_server(() => {
+    ash = add_ash()
+    holiday = declare_holiday(friday, friday).int_at("id")
+    expect race(() => ash.teacher.report_leave("2027-02-11", friday), () => remove_holiday(holiday))
+      == (201, 204)
+    expect absent_on_friday() == 2
+
+    una = add_person("una", :teacher, ash.id)
+    statuses = race(
+      () => una.report_leave(friday, friday),
+      () => put_schedule(ash.id, friday, ash_times + [("13:00", "14:00")]),
+    )
+    expect statuses == (201, 204) and absent_on_friday() == 2 * 3
+  })
+}
+
+test "a day's two holidays are removed at once, and a leave gains it" {
+  set_time_limit(5m)
+  with_server(() => {
+    ash = add_ash()
+    ids = [declare_holiday(friday, friday), declare_holiday(friday, friday, ash.id)].map(
+      reply => reply.int_at("id")
+    )
+    _ = ash.teacher.report_leave("2027-02-11", friday)
+    expect race(() => remove_holiday(ids[0]), () => remove_holiday(ids[1])) == (204, 204)
+    expect absent_on_friday() == 2
+  })
+}
+
+test "a withdrawal races a schedule, and its period doesn't come back" {
+  set_time_limit(5m)
+  with_server(() => {
+    ash = add_ash()
+    absence = "/absences/{ash.teacher.report_leave(friday, friday).int_at("absences.0.id")}"
+    statuses =
+      race(() => ash.teacher.client.delete(absence), () => put_schedule(ash.id, friday, ash_times))
+    expect statuses == (204, 204) and test_db.rows("select period from absence") == [["2"]]
+  })
+}
+
+test "a second rejection races a close, and is listed by the one that takes its pay back" {
+  set_time_limit(5m)
+  with_rates(() => {
+    ash = add_ash()
+    ids = work(add_person("ann", :substitute), ash, friday, [1])
+    _ = ash.secretary.reject(ids)
+    _ = close_payroll(friday)
+    _ = ash.secretary.confirm(ids)
+    _ = close_payroll("2027-02-15")
+    expect race(() => ash.secretary.reject(ids), () => close_payroll("2027-02-16")) == (204, 201)
+    _ = close_payroll("2027-02-17")
+
+    taken_back = test_db.rows("select payroll_id from pay_line where cents < 0")
+    expect taken_back.size == 1
+    expect test_db.rows("select payroll_id from unsupported_period where payroll_id > 1")
+      == taken_back
   })
 }

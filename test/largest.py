@@ -85,6 +85,18 @@ def run():
     assert len(second["back_pay"]) == 262 and second["total_cents"] == 100_000_000 + 261
     assert ok(OFFICE, "GET", f"/payrolls/{first['payroll']['id']}") == first
 
+    # The longest leave is reported with one period of one day, and gains all of the rest.
+    bells = ok(OFFICE, "GET", f"/schools/{school}/schedules/2024-01-01")["periods"]
+    ok(OFFICE, "PUT", f"/schools/{school}/schedules/2020-01-01", {"periods": bells[:1]})
+    holiday = ok(OFFICE, "POST", "/holidays", {"first_day": "2020-01-02", "last_day": "2021-01-01"})
+    year = {"first_day": "2020-01-01", "last_day": "2020-12-31"}
+    assert len(ok(teacher, "POST", "/absences", year)["absences"]) == 1
+    rotated = [{**bell, "period": 30 - bell["period"]} for bell in bells]
+    ok(OFFICE, "PUT", f"/schools/{school}/schedules/2020-01-01", {"periods": rotated})
+    ok(OFFICE, "DELETE", f"/holidays/{holiday['id']}")
+    third = ok(OFFICE, "POST", "/payrolls", {"last_day": "2025-02-28"})["report"]
+    assert len(third["uncovered"]) == 262 * 31
+
 
 with open("server.log", "w") as log:
     server = subprocess.Popen(
