@@ -16,7 +16,7 @@ import ./schools
 pub fn add_routes(edit router: http.Router<Text>) {
   router.change("POST /holidays", add_holiday)
   router.read("GET /holidays", list_holidays)
-  router.change("DELETE /holidays/:id", remove_holiday)
+  router.with(leaves.route_options, group => group.change("DELETE /holidays/:id", remove_holiday))
 }
 
 data NewHoliday is Json { first_day: Day, last_day: Day, school_id: Int? = none }

@@ -3,6 +3,7 @@
 import sql { Row }
 import time { Date }
 import server/db { Tx }
+import server/http
 import ./access { PayOffice, Reporter }
 import ./holidays
 import ./inputs { Periods }
@@ -32,6 +33,9 @@ pub fn forget(reporter: Reporter, edit tx: Tx, teacher_id: Int, day: Date) {
     delete from {access.leave_days_to_report(reporter)} where teacher_id = {teacher_id} and day = {day}
     """)
 }
+
+// For the routes that call `grow`. Removing a long holiday can add millions of absences.
+pub const route_options = http.Options { time_limit: 10m }
 
 data SchoolDay is Row { school_id: Int, day: Date }
 

@@ -13,7 +13,10 @@ import ./leaves
 import ./schools
 
 pub fn add_routes(edit router: http.Router<Text>) {
-  router.change("PUT /schools/:school_id/schedules/:first_day", set_schedule)
+  router.with(leaves.route_options, group => {
+    group.change("PUT /schools/:school_id/schedules/:first_day", set_schedule)
+  })
+
   router.query("GET /schools/:school_id/schedules/:day", show_schedule)
 }
 
