@@ -60,7 +60,7 @@ them. If it may have been paid since a payroll listed it as rejected, the next c
 | `POST`, `DELETE /accounts/:id/token` | pay office | Replaces or revokes the account's bearer token |
 | `GET /schools`, `/schools/:id/schedules/:day`, `/holidays`, `/rates` | everyone | |
 | `GET /accounts?role=&school_id=` | everyone | Yourself and the teachers. Secretaries also see substitutes, and the pay office everyone |
-| `POST /absences`, `DELETE /absences/:id` | teacher, pay office | `first_day`, and optionally `last_day` and `periods`. The pay office names a `teacher_id` |
+| `POST /absences`, `DELETE /absences/:id` | teacher, pay office | `first_day`, and optionally `last_day` and `periods`. The pay office names a `teacher_id`. The leave gains any of its days or periods that the calendar adds later |
 | `POST /timesheets`, `DELETE /entries/:id` | substitute | `teacher_id`, `day` and `periods`. Each period becomes an entry |
 | `POST /entries/confirm`, `/entries/reject` | secretary | Up to 500 `entry_ids`, all or none |
 | `GET /absences`, `/entries?status=` | everyone | Your own, a secretary's school's, or all for the pay office |
@@ -96,9 +96,10 @@ A report has `totals` by substitute, `pay_lines` for its own days, `back_pay` fo
 **Proved of every route:** it confirms an entry only once the same transaction has found a school day,
 the period in that day's schedule, and no conflict with the confirmed entries that it read. It
 withdraws an absence or adds a holiday only once that transaction has looked for confirmed work and
-found none. These claims are about calls, and can't see what a statement does. main.stet names the
-only functions that may write an entry, an absence, a holiday or a schedule, and what those write is
-only tested.
+found none. It also withdraws an absence only after the call that takes its date out of the teacher's
+leaves. These claims are about calls, and can't see what a statement does. main.stet names the only
+functions that may write an entry, an absence, a leave, a holiday or a schedule, and what those write
+is only tested.
 
 **Checked at run time by the database,** and tested by statements that go around the routes:
 - A period has one confirmed substitute, and nobody is confirmed for two places at once.
@@ -123,15 +124,19 @@ The order of the rows that runs are found in is checked on every close.
   every report.
 - That pay is never taken back for a rejection without the entry being listed, for every mix of
   confirming and rejecting it before three closes.
-- Races: a confirmation with another, a close, a holiday, a schedule or a withdrawal, a timesheet
-  with a schedule, and two closes. Another test crashes the server during a close.
+- That a leave has every period that's held on its dates, and that a withdrawn one doesn't come back,
+  over generated changes to holidays and schedules.
+- Races: a confirmation with another, a close, a holiday, a schedule or a withdrawal; a schedule with
+  a timesheet, a report or a withdrawal; a holiday's removal with another or with a report; and a
+  close with another or with a rejection. Another test crashes the server during a close.
 - Who may see and do what, on every route. No reply to a teacher, a secretary or another substitute
   changes with a substitute's pay lines. But the rates are public, so whoever may see someone's
   entries can work out roughly what they earn.
 
 A close reads the district's whole history. With 5,000 teachers and three years of it (1.2 million
 absent periods), one takes about 13 seconds and under 100 MB. slow/large-district.py measures that.
-With ten years, it takes about 30 seconds.
+With ten years, it takes about 30 seconds. Removing a year's holiday from 250 teachers' leaves, which
+adds 390,000 absent periods, takes about 7 seconds.
 
 Until a close ends, Postgres keeps the read locks of each write that overlaps it. At its default
 `max_pred_locks_per_transaction`, a couple of thousand such writes can use up the room for them. Some
