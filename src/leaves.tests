@@ -146,6 +146,25 @@ test "a day from before the first schedule is gained once it has one" {
   })
 }
 
+test "a date's reports add up, and a withdrawal ends them whoever made them" {
+  with_server(() => {
+    (ash, holiday) = (add_ash(), holiday_on(7))
+    for period in [1, 2] {
+      _ = ash.teacher.report_leave(october(6), october(7), [period])
+    }
+
+    _ = remove_holiday(holiday)
+    expect absences_of(ash.teacher) == [(6, 1), (6, 2), (7, 1), (7, 2)]
+
+    whole_day = json.object().put("teacher_id", ash.teacher.id).put("first_day", october(7))
+    expect office().post("/absences", whole_day.finish()).status() == 201
+    gained = ash.teacher.client.get("/absences").int_at("items.3.id")
+    expect ash.teacher.client.delete("/absences/{gained}").status() == 204
+    add_third_period(ash, 6)
+    expect absences_of(ash.teacher) == [(6, 1), (6, 2), (7, 1)]
+  })
+}
+
 // ## Any changes to the calendar, with no model
 
 type Day = Int where 8 <= it <= 12  // From Thursday to Monday.
