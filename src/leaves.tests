@@ -3,6 +3,7 @@ import json { Json }
 import keys
 import time { Date }
 import server/scenarios { Reply }
+import server/test_db
 import ./district {
   Campus, Person, add_ash, add_person, ash_times, claim_periods, close_payroll, declare_holiday,
   office, put_schedule, remove_holiday, with_rates, with_server,
@@ -162,6 +163,16 @@ test "a date's reports add up, and a withdrawal ends them whoever made them" {
     expect ash.teacher.client.delete("/absences/{gained}").status() == 204
     add_third_period(ash, 6)
     expect absences_of(ash.teacher) == [(6, 1), (6, 2), (7, 1)]
+  })
+}
+
+test "repeating a period or a report stores nothing more" {
+  with_server(() => {
+    teacher = add_ash().teacher
+    for _ in 0..2 {
+      expect teacher.report(october(5), List.filled(1_000, 2)).status() == 201
+      expect test_db.rows("select cardinality(periods) from leave_day") == [["1"]]
+    }
   })
 }
 
