@@ -18,7 +18,7 @@ pub fn record(
   dates: [Date],
   named: Periods?,
 ) {
-  periods = named else inputs.all_periods
+  periods = Set.of(named else inputs.all_periods).keys()
   tx.execute("""
     insert into {access.leave_days_to_report(reporter)} (teacher_id, school_id, day, periods, reported_by)
     select {teacher_id}, {school_id}, unnest({dates}::date[]), {periods}::integer[], {reporter.id}
