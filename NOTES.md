@@ -2,10 +2,9 @@
 
 ## Open questions
 
-1. **Should a withdrawal stop a report that didn't name that period?** It does. If a teacher reports
-   periods 1 and 3 separately, and withdraws period 1 on a date that has no period 3 yet, the date
-   never gains it. Nothing of the second report was withdrawn, so rule 9 alone would say that it
-   does. The service follows the more specific rule on withdrawals, below.
+1. **Should an excuse join two runs across days when the teacher was back at work?** It does, since
+   it covers all of its dates. So two separate absences of one teacher make one run, if the pay
+   office excuses the school days between them and those are within the limit.
 
 ## Rules that must always hold
 
@@ -18,17 +17,31 @@
 6. A closed payroll never changes.
 7. Only the pay office and I can see my pay, and a secretary decides only for their own school.
 8. When a paid entry is rejected and stays so, the next close lists it.
-9. If a teacher's report was accepted and nothing of it was withdrawn, every period of it that's held
-   is absent, whether the holidays and schedules were set before the report or after.
+9. If a teacher's report was accepted, every period of it that's held is absent, whether the holidays
+   and schedules were set before the report or after. Only a withdrawal makes an exception: it removes
+   its period, and stops that date growing from every earlier report, even one that didn't name it.
 10. A withdrawn period never comes back unless it's reported again.
+11. Nobody is both excused and confirmed on one date, even when the two requests arrive together.
+12. Adding an excuse never lowers what any date earns.
+13. A close up to today gives the higher rate to exactly the runs that are shown as long-term.
 
 ## Other rules
 
 - School days are Monday to Friday, apart from holidays. A run only crosses the summer if that's
   listed as a holiday. A holiday doesn't count toward a run's length.
-- A run is one substitute covering one teacher on consecutive school days. A day counts if they were
-  paid for at least one of that teacher's periods, so two people who share an absence can each have
-  a run. A single school day missed, for any reason, ends it.
+- A run is one substitute's days of covering one teacher. A day counts if they were paid for at least
+  one of that teacher's periods, so two people who share an absence can each have a run.
+- A missed school day ends a run, unless it's excused and within the limit. The nth in a row is within
+  the limit if the `max_excused_days` in force on that date is at least n. Weekends and that school's
+  holidays aren't counted, and the count starts afresh after each day worked for that teacher.
+- An excuse covers all of its dates at every school, whether or not there's school then. Excuses may
+  overlap.
+- An excused day earns nothing, and adds nothing to a run's length. Another substitute may cover it
+  without ending the run. Otherwise its periods are uncovered.
+- An excuse is refused with `work_confirmed` if the substitute has a confirmed entry on any of its
+  dates, even one with no absence. So a day spent with another teacher can't be excused.
+- An excused date may be claimed. Confirming it is refused with `excused`, unless another refusal
+  applies to that entry. A close lists it as `excused`, in place of `unconfirmed` or `no_absence`.
 - A run becomes long-term on a day when its length reaches the `long_term_days` in force that day.
   A close only counts the days up to its own last day.
 - Any paid time at all, even one period, is a half day. It's a full day once the minutes at all
@@ -37,9 +50,10 @@
   within a full one, one half is paid at each rate.
 - Each day is paid at its own day's rates. A half day is half of the daily rate, and a day's pay is
   rounded up to the cent. The long-term rate can't be below the daily one.
-- Rates, schedules and holidays may be corrected for past days. The next payroll has the difference,
-  up or down, as back pay.
-- A close is refused while there's work to pay from before the first rates.
+- Rates, schedules, holidays and excuses may be corrected for past days. The next payroll has the
+  difference, up or down, as back pay.
+- A close is refused with `no_rates` while there's work to pay from before the first rates. So is the
+  list of a substitute's runs, if that work is theirs.
 - A close's last day is after the previous close's. Neither it nor a timesheet's day may be later than
   today, in UTC.
 - A teacher or a secretary belongs to one school. Someone who moves gets a new account, and a run
@@ -51,8 +65,7 @@
   setting a schedule brings a period into being on one of them, even a closed one, that period is
   absent as if it had been reported. A day that another holiday still covers gains nothing yet.
 - A report that named its periods gains only those, and skips any that the day's schedule lacks.
-- Once any of a teacher's periods on a date is withdrawn, that date gains nothing from the reports
-  made before the withdrawal. A later report counts as usual.
+- A report that's made after a withdrawal counts as usual, so that date can grow again.
 - Nothing can be claimed or confirmed for a day with no school, or a period that its schedule lacks.
 - While an entry is confirmed, its absence can't be withdrawn, and its day can't become a holiday.
   A confirmation that races a withdrawal may end as `no_absence`.
@@ -71,6 +84,6 @@
 - A close lists a rejected entry unless a payroll has already listed it as `rejected` and it hasn't
   been confirmed since. Any other unpaid entry is listed by every close.
 - ADMIN_TOKEN can only be revoked by changing the setting.
-- Limits: dates from the year 2000, 366 days in a leave or a holiday, absences up to 731 days ahead,
-  periods numbered 0 to 30, daily rates up to $1,000,000, `long_term_days` up to 1,000, and 5,000
-  pending entries for a substitute.
+- Limits: dates from the year 2000, 366 days in a leave, a holiday or an excuse, absences and excuses
+  up to 731 days ahead, periods numbered 0 to 30, daily rates up to $1,000,000, `long_term_days` and
+  `max_excused_days` up to 1,000, and 5,000 pending entries for a substitute.
