@@ -296,5 +296,9 @@ pub Migrations is db.Schema {
         create index leave_day_by_school on leave_day (school_id, day)
         """,
     ).block_rollback(),
+    db.step(
+      "add_max_excused_days",
+      "alter table rates add column max_excused_days integer not null default 5",
+    ),
   ]
 }

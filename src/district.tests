@@ -129,12 +129,18 @@ pub fn Person.reject(self, ids: [Int]) -> Reply {
 }
 
 // Four hours make a full day, and three days make a run long-term.
-pub fn put_rates(first_day: Str, daily_cents: Int, long_term_daily_cents: Int) -> Reply {
-  body = json.object()
+pub fn put_rates(
+  first_day: Str,
+  daily_cents: Int,
+  long_term_daily_cents: Int,
+  max_excused_days: Int? = none,
+) -> Reply {
+  var body = json.object()
     .put("daily_cents", daily_cents)
     .put("long_term_daily_cents", long_term_daily_cents)
     .put("full_day_minutes", 240)
     .put("long_term_days", 3)
+  if max_excused_days is some(days) { body = body.put("max_excused_days", days) }
   office().put("/rates/{first_day}", body.finish())
 }
 

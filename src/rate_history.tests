@@ -24,3 +24,13 @@ test "a day pays something, and no less when it's long-term" {
     expect put_rates("2027-02-01", 100_00, 99_99).status() == 400
   })
 }
+
+test "rates allow from 0 to 1,000 excused days, and 5 if they don't say" {
+  with_server(() => {
+    for days in [-1, 1_001] { expect put_rates("2027-02-01", 1, 1, days).status() == 400 }
+    for days in [some(0), some(1_000), none] {
+      expect put_rates("2027-02-01", 1, 1, days).status() == 204
+      expect office().get("/rates").int_at("items.0.rates.max_excused_days") == (days else 5)
+    }
+  })
+}

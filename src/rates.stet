@@ -6,12 +6,14 @@ import time { Date }
 pub type DailyCents = Int where 1 <= it <= 100_000_000
 pub type DayMinutes = Int where 1 <= it <= 24 * 60
 pub type RunLength = Int where 1 <= it <= 1_000
+pub type ExcusedDays = Int where 0 <= it <= 1_000
 
 pub data Rates {
   daily_cents: DailyCents,
   long_term_daily_cents: DailyCents,
-  full_day_minutes: DayMinutes,  // Any less is a half day.
-  long_term_days: RunLength,     // A run becomes long-term on reaching this many days.
+  full_day_minutes: DayMinutes,       // Any less is a half day.
+  long_term_days: RunLength,          // A run becomes long-term on reaching this many days.
+  max_excused_days: ExcusedDays = 5,  // A run outlasts this many excused school days in a row.
 } where daily_cents <= long_term_daily_cents, "must have a long-term rate of at least the daily one"
 
 pub Rates is Json

@@ -72,3 +72,9 @@ test "an absence from before the upgrade grows only once it's reported again" {
     expect test_db.rows("select day::text from absence where period = 2") == [["2026-10-08"]]
   })
 }
+
+test "rates from before the upgrade allow five excused days" {
+  after_upgrade(() => {
+    expect office().get("/rates").int_at("items.0.rates.max_excused_days") == 5
+  })
+}
