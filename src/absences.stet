@@ -30,20 +30,13 @@ data Report {
 Report is Json { null_is_none = false }
 data Reported is Json { absences: List<Absence> }
 
-// Without a limit, one teacher could store millions of rows. This allows a year's leave with a
-// year's notice.
-const max_days_ahead = 731
-
 // Skips the days with no school, and the periods that have been reported already. The whole leave
 // is recorded, in case a day or a period is added inside it.
 fn report(reporter: Reporter, edit tx: Tx, new: Report) -> Created<Reported> {
   teacher_id = reporter.teacher_for(new.teacher_id)
   school_id = access.school_of_teacher(edit tx, teacher_id)
   last_day = new.last_day else new.first_day
-  inputs.check_span(new.first_day, last_day)
-  if time.days_between(time.date(Clock.now()), last_day) > max_days_ahead {
-    fail error.conflict("An absence has to end within two years.", code: "too_far_ahead")
-  }
+  inputs.check_time_away("absence", new.first_day, last_day)
 
   calendar = holidays.load_calendar(edit tx)
   dates = new.first_day.through(last_day)

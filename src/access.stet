@@ -134,6 +134,12 @@ pub fn school_of_teacher(edit tx: Tx, id: Int) -> Int {
   teacher?.school_id else fail error.not_found("There's no such teacher.")
 }
 
+pub fn check_is_substitute(edit tx: Tx, id: Int) {
+  if tx.find<Identity>(Accounts.rows().where("role = 'substitute'"), id) is none {
+    fail error.not_found("There's no such substitute.")
+  }
+}
+
 // ## Schools
 
 pub type Schools {}
@@ -236,6 +242,21 @@ pub fn is_confirmed(edit tx: Tx, teacher_id: Int, day: Date, period: Int) -> Boo
     """)
     is not none
 }
+
+// ## Excuses
+
+pub type Excuses {}
+Excuses is tables.Shared { name = "excuse" }
+
+pub fn visible_excuses(user: User) -> sql.Rows<Excuses> {
+  Excuses.rows().read_only().where(match user.role {
+    :substitute => "substitute_id = {user.id}"
+    :teacher | :secretary => "false"
+    :pay_office => "true"
+  })
+}
+
+pub fn excuses_to_grant(_: PayOffice) -> sql.Writable<Excuses, sql.Everyone> { Excuses.rows() }
 
 // ## Pay
 

@@ -300,5 +300,19 @@ pub Migrations is db.Schema {
       "add_max_excused_days",
       "alter table rates add column max_excused_days integer not null default 5",
     ),
+    // An older build would confirm an excused date, and take back the pay that an excuse brought.
+    db.step(
+      "create_excuse",
+      """
+        create table excuse (
+          id bigserial primary key,
+          substitute_id bigint not null references account,
+          first_day date not null,
+          last_day date not null,
+          check (first_day <= last_day));
+        create index excuse_by_substitute on excuse (substitute_id, id)
+        """,
+    ).block_rollback(),
+    db_rules.on_update("excuse_is_final", "excuse", "false"),
   ]
 }

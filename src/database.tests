@@ -134,3 +134,12 @@ test "confirmed work can't be moved to a weekend, nor its absence away, nor a ho
     expect breaks("holiday_is_final", ["update holiday set last_day = last_day + 1"])
   })
 }
+
+test "an excuse can't be moved onto confirmed work" {
+  with_rates(() => {
+    ann = add_person("ann", :substitute)
+    _ = work(ann, add_oak(), "2027-02-05", [1])
+    _ = district.excuse(ann, "2027-02-04", "2027-02-04")
+    expect breaks("excuse_is_final", ["update excuse set last_day = last_day + 1"])
+  })
+}

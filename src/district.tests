@@ -24,6 +24,9 @@ pub fn with_token(name: Str, token: Str) -> TestClient {
 
 pub fn office() -> TestClient { with_token("office", admin_token) }
 
+// The 5th is a Monday.
+pub fn october(day: Int) -> Text { "2026-10-{day.zero_pad(2)}" }
+
 pub data Person { id: Int, client: TestClient }
 
 pub fn add_school(name: Str) -> Int {
@@ -127,6 +130,13 @@ pub fn Person.confirm(self, ids: [Int]) -> Reply {
 pub fn Person.reject(self, ids: [Int]) -> Reply {
   @client.post("/entries/reject", json.object().put("entry_ids", ids).finish())
 }
+
+pub fn excuse(substitute: Person, first_day: Str, last_day: Str) -> Reply {
+  body = json.object().put("substitute_id", substitute.id).put("first_day", first_day)
+  office().post("/excuses", body.put("last_day", last_day).finish())
+}
+
+pub fn remove_excuse(id: Int) -> Reply { office().delete("/excuses/{id}") }
 
 // Four hours make a full day, and three days make a run long-term.
 pub fn put_rates(

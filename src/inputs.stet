@@ -23,6 +23,18 @@ pub fn check_span(first_day: Date, last_day: Date) {
   }
 }
 
+// Without a limit, one teacher could store millions of rows. This allows a year's leave with a
+// year's notice.
+const max_days_ahead = 731
+
+// The limits on the dates of an absence or an excuse.
+pub fn check_time_away(what: Literal, first_day: Date, last_day: Date) {
+  check_span(first_day, last_day)
+  if time.days_between(time.date(Clock.now()), last_day) > max_days_ahead {
+    fail error.conflict("An {what} has to end within two years.", code: "too_far_ahead")
+  }
+}
+
 // By the end of a school day, the date in UTC has caught up with the local one everywhere.
 pub fn check_not_future(day: Date) {
   if day > time.date(Clock.now()) {

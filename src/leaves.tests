@@ -6,14 +6,11 @@ import server/scenarios { Reply }
 import server/test_db
 import ./district {
   Campus, Person, add_ash, add_person, ash_times, claim_periods, close_payroll, declare_holiday,
-  office, put_schedule, remove_holiday, with_rates, with_server,
+  october, office, put_schedule, remove_holiday, with_rates, with_server,
 }
 
 with scenarios
 with Keys, keys.KeyChecks = district.fake_keys()
-
-// The 5th is a Monday.
-fn october(day: Int) -> Text { "2026-10-{day.zero_pad(2)}" }
 
 fn holiday_on(day: Int, school_id: Int? = none) -> Int {
   declare_holiday(october(day), october(day), school_id).int_at("id")

@@ -13,6 +13,7 @@ import ./access { Role }
 import ./accounts
 import ./database
 import ./decisions
+import ./excuses
 import ./holidays
 import ./leaves
 import ./matching
@@ -35,13 +36,18 @@ claim before decisions.decide(_, _, id, status) inside db.change {
   }
 }
 
-// Nor does any route withdraw an absence or add a holiday, until it has found no confirmed work.
+// Nor does any route withdraw an absence, or add a holiday or an excuse, until it has found no
+// confirmed work.
 claim before absences.delete(_, _, absence) inside db.change {
   access.is_confirmed(_, absence.teacher_id, absence.day, absence.period) returned false
 }
 
 claim before holidays.insert(_, _, new) inside db.change {
   holidays.confirmed_during(_, _, new) returned none
+}
+
+claim before excuses.insert(_, _, substitute_id, first_day, last_day) inside db.change {
+  excuses.confirmed_during(_, _, substitute_id, first_day, last_day) returned none
 }
 
 // Before an absence is withdrawn, its date is taken out of the teacher's leaves.
@@ -58,6 +64,7 @@ claim never uses access.absences_to_report except [absences.report, absences.wit
 claim never uses access.absences_to_grow except [leaves.grow]
 claim never uses access.leave_days_to_report except [absences.report, absences.withdraw]
 claim never uses access.holidays_for_office except [holidays.insert, holidays.remove_holiday]
+claim never uses access.excuses_to_grant except [excuses.insert, excuses.remove_excuse]
 
 fn add_routes(edit router: http.Router<Text>) {
   schools.add_routes(edit router)
@@ -67,6 +74,7 @@ fn add_routes(edit router: http.Router<Text>) {
   absences.add_routes(edit router)
   timesheets.add_routes(edit router)
   decisions.add_routes(edit router)
+  excuses.add_routes(edit router)
   rate_history.add_routes(edit router)
   payrolls.add_routes(edit router)
   router.health("/healthz", () => true)

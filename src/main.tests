@@ -20,6 +20,7 @@ fn set_up_school(name: Str) -> Customer {
   ids = claim_periods(substitute, campus.teacher, "2027-02-01", [1, 2, 3])
   _ = campus.secretary.confirm(ids[2..])
   _ = campus.secretary.reject(ids[1..2])
+  _ = district.excuse(substitute, "2027-02-02", "2027-02-03")
   _ = close_payroll("2027-02-{(10 + campus.id).zero_pad(2)}")
   for ends in ["09:00", "09:30"] {
     _ = district.put_schedule(campus.id, "2027-03-01", [("08:00", ends)])
@@ -35,6 +36,7 @@ fn set_up_school(name: Str) -> Customer {
       "PUT /schools/*",
       "POST DELETE /accounts/*",
       "POST DELETE /holidays/*",
+      "POST DELETE /excuses/*",
       "PUT DELETE /rates/*",
       "/payrolls/*",
     ],
