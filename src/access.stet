@@ -256,7 +256,16 @@ pub fn visible_excuses(user: User) -> sql.Rows<Excuses> {
   })
 }
 
+pub fn excuses_for_office(_: PayOffice) -> sql.Rows<Excuses> { Excuses.rows().read_only() }
 pub fn excuses_to_grant(_: PayOffice) -> sql.Writable<Excuses, sql.Everyone> { Excuses.rows() }
+
+pub fn is_excused(edit tx: Tx, substitute_id: Int, day: Date) -> Bool {
+  tx.one<Int>("""
+    select id from {Excuses.rows()}
+    where substitute_id = {substitute_id} and first_day <= {day} and last_day >= {day} limit 1
+    """)
+    is not none
+}
 
 // ## Pay
 

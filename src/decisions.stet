@@ -44,8 +44,17 @@ fn confirm(secretary: Secretary, edit tx: Tx, chosen: Chosen) {
         "Entry {id} is for a time when its substitute is confirmed somewhere else.",
         code: "two_places",
       )
-      none => decide(secretary, edit tx, entry.id, :confirmed)
+      none => {}
     }
+
+    if access.is_excused(edit tx, entry.substitute_id, entry.day) {
+      fail error.conflict(
+        "Entry {id} is for a day when its substitute is excused.",
+        code: "excused",
+      )
+    }
+
+    decide(secretary, edit tx, entry.id, :confirmed)
   }
 }
 

@@ -170,6 +170,25 @@ pub fn work(substitute: Person, campus: Campus, day: Str, periods: [Int]) -> Lis
   ids
 }
 
+// Ash, or a school like it, whose teacher is away from October 5th to the 16th.
+pub fn add_campus_with_leave(name: Str) -> Campus {
+  campus = add_campus(name, ash_times)
+  expect campus.teacher.report_leave(october(5), october(16)).status() == 201
+  campus
+}
+
+// The scene gets such a school and a substitute. The rates allow two excused days.
+pub fn with_leave(scene: fn(Campus, Person)) {
+  with_server(() => {
+    expect put_rates("2026-08-01", 100_00, 150_00, max_excused_days: 2).status() == 204
+    scene(add_campus_with_leave("ash"), add_person("ann", :substitute))
+  })
+}
+
+pub fn work_in_october(substitute: Person, campus: Campus, days: [Int], periods: [Int] = [1, 2]) {
+  for day in days { _ = work(substitute, campus, october(day), periods) }
+}
+
 pub fn close_payroll(last_day: Str) -> Reply {
   office().post("/payrolls", json.object().put("last_day", last_day).finish())
 }

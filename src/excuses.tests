@@ -1,6 +1,9 @@
 import keys
 import server/scenarios { Reply }
-import ./district { add_ash, add_person, claim_periods, excuse, october, office, with_server }
+import ./district {
+  add_ash, add_person, claim_periods, close_payroll, declare_holiday, excuse, october, office,
+  with_leave, with_server, work_in_october,
+}
 
 with scenarios
 with Keys, keys.KeyChecks = district.fake_keys()
@@ -82,5 +85,58 @@ test "an excuse is refused just when its substitute is confirmed on one of its d
 
     expect ash.secretary.reject(ids).status() == 204
     expect excuse(ann, october(7), october(7)).status() == 201
+  })
+}
+
+// ## Claims for an excused date
+
+fn reasons_in(closed: Reply) -> List<(Int, Text)> {
+  List.filled_by(closed.int_at("report.unsupported.size"), at => {
+    (
+      closed.int_at("report.unsupported.{at}.entry_id"),
+      closed.text_at("report.unsupported.{at}.reason"),
+    )
+  })
+}
+
+test "an excused date can be claimed, but not confirmed until its excuse is removed" {
+  with_leave((ash, ann) => {
+    work_in_october(ann, ash, [5])
+    expect refusal(excuse(ann, october(5), october(7))) == (409, "work_confirmed")
+    expect ids_in(office().get("/excuses")).is_empty()
+
+    id = excuse(ann, october(6), october(7)).int_at("id")
+    ids = [6, 8].flat_map(day => claim_periods(ann, ash.teacher, october(day), [1]))
+    for order in [ids, ids.reversed()] {
+      expect refusal(ash.secretary.confirm(order)) == (409, "excused")
+    }
+
+    closed = close_payroll(october(9))
+    expect closed.int_at("report.total_cents") == 100_00
+    expect reasons_in(closed) == [(ids[0], "excused"), (ids[1], "unconfirmed")]
+
+    expect district.remove_excuse(id).status() == 204
+    expect ash.secretary.confirm(ids).status() == 204
+    expect office().get("/payrolls/{closed.int_at("payroll.id")}").body == closed.body
+  })
+}
+
+test "an entry's other refusals come before its excuse, and that before a missing absence" {
+  with_leave((ash, ann) => {
+    _ = excuse(ann, october(5), october(19))
+    ids = [5, 6, 19].flat_map(day => claim_periods(ann, ash.teacher, october(day), [1]))
+      + claim_periods(ann, ash.teacher, october(19), [2])
+    work_in_october(add_person("bo", :substitute), ash, [5])
+    _ = declare_holiday(october(6), october(6))
+    _ = district.put_schedule(ash.id, october(19), district.ash_times[..1])
+
+    expect ids.map(id => ash.secretary.confirm([id]).text_at("code"))
+      == ["period_taken", "no_school", "excused", "no_such_period"]
+    expect reasons_in(close_payroll(october(19))) == [
+      (ids[0], "period_taken"),
+      (ids[1], "no_school"),
+      (ids[2], "excused"),
+      (ids[3], "no_school"),
+    ]
   })
 }

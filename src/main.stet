@@ -24,11 +24,13 @@ import ./schools
 import ./timesheets
 
 // Whichever route confirms an entry, the same transaction has found that it has no conflict with
-// the confirmed ones that it read, and that its school is open that day and has that period.
+// the confirmed ones that it read, that its substitute isn't excused that day, and that its school
+// is open then and has that period.
 claim before decisions.decide(_, _, id, status) inside db.change {
   status != :confirmed or any matching.conflict(entry, others) returned none {
     entry.id == id
       and access.confirmed_near(_, entry) returned others
+      and access.is_excused(_, entry.substitute_id, entry.day) returned false
       and schedules.has_period(_, entry.school_id, entry.day, entry.period) returned true
       and any holidays.load_calendar(_) returned calendar {
         calendar.is_school_day(entry.school_id, entry.day.day_number())

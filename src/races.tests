@@ -6,7 +6,7 @@ import server/scenarios { Reply }
 import server/test_db
 import ./district {
   add_ash, add_elm, add_oak, add_person, ash_times, claim_periods, close_payroll, declare_holiday,
-  hand_in, put_schedule, remove_holiday, with_rates, with_server, work,
+  excuse, hand_in, put_schedule, remove_holiday, with_rates, with_server, work,
 }
 
 with scenarios
@@ -30,6 +30,17 @@ test "a confirmation races a holiday on its day, and one of them wins" {
     ids = claim_periods(add_person("ann", :substitute), oak.teacher, friday, [1])
     statuses = race(() => oak.secretary.confirm(ids), () => declare_holiday(friday, friday))
     expect (statuses, confirmed_count(), count("select id from holiday")) is ((204, 409), 1, 0)
+      | ((409, 201), 0, 1)
+  })
+}
+
+test "a confirmation races an excuse for its day, and one of them wins" {
+  set_time_limit(5m)
+  with_server(() => {
+    (oak, ann) = (add_oak(), add_person("ann", :substitute))
+    ids = claim_periods(ann, oak.teacher, friday, [1])
+    statuses = race(() => oak.secretary.confirm(ids), () => excuse(ann, "2027-02-11", "2027-02-15"))
+    expect (statuses, confirmed_count(), count("select id from excuse")) is ((204, 409), 1, 0)
       | ((409, 201), 0, 1)
   })
 }

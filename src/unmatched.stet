@@ -41,19 +41,34 @@ fn is_taught(calendar: Calendar, history: History, school_id: Int, day: Date, pe
   calendar.is_school_day(school_id, day.day_number()) and history.has_period(school_id, day, period)
 }
 
-pub type Reason = rejected | no_school | period_taken | two_places | no_absence | unconfirmed
+pub type Reason =
+  | rejected
+  | no_school
+  | period_taken
+  | two_places
+  | no_absence
+  | unconfirmed
+  | excused
+
 pub Reason is Json
 pub Reason is Row
 
 // Why an entry isn't paid.
-table reason(status: Status, is_taught: Bool, conflict: Conflict?, is_reported: Bool) -> Reason {
-  :rejected  | _     | _                   | _     => :rejected
-  :confirmed | _     | _                   | _     => :no_absence
-  :pending   | false | _                   | _     => :no_school
-  :pending   | true  | some(:period_taken) | _     => :period_taken
-  :pending   | true  | some(:two_places)   | _     => :two_places
-  :pending   | true  | none                | false => :no_absence
-  :pending   | true  | none                | true  => :unconfirmed
+table reason(
+  status: Status,
+  is_taught: Bool,
+  conflict: Conflict?,
+  is_excused: Bool,
+  is_reported: Bool,
+) -> Reason {
+  :rejected  | _     | _                   | _     | _     => :rejected
+  :confirmed | _     | _                   | _     | _     => :no_absence
+  :pending   | false | _                   | _     | _     => :no_school
+  :pending   | true  | some(:period_taken) | _     | _     => :period_taken
+  :pending   | true  | some(:two_places)   | _     | _     => :two_places
+  :pending   | true  | none                | true  | _     => :excused
+  :pending   | true  | none                | false | false => :no_absence
+  :pending   | true  | none                | false | true  => :unconfirmed
 }
 
 pub data Unsupported {
@@ -71,7 +86,7 @@ pub Unsupported is Json { skip rejections }
 pub Unsupported is row_ids.Searchable { skip rejections }
 pub Unsupported is Row
 
-data Unpaid is Row { entry: Entry, rejections: Int, is_reported: Bool }
+data Unpaid is Row { entry: Entry, rejections: Int, is_excused: Bool, is_reported: Bool }
 
 // Returns the entries that aren't paid. Someone may still be owed for one, so every payroll lists
 // it until it's settled. A rejection settles it, and is listed once each time that the entry
@@ -80,7 +95,11 @@ pub fn unsupported(office: PayOffice, edit tx: Tx, last_day: Date) -> List<Unsup
   calendar = holidays.load_calendar(edit tx)
   history = schedules.load_history(edit tx)
   unpaid = tx.all<Unpaid>("""
-    select entry.*, absence.id is not null as is_reported
+    select entry.*, absence.id is not null as is_reported,
+      exists (
+        select 1 from {access.excuses_for_office(office)}
+        where excuse.substitute_id = entry.substitute_id
+          and entry.day between excuse.first_day and excuse.last_day) as is_excused
     from {access.entries_for_office(office)}
       left join {access.absences_for_office(office)} using (teacher_id, day, period)
     where day <= {last_day} and (status <> 'confirmed' or absence.id is null)
@@ -109,6 +128,7 @@ pub fn unsupported(office: PayOffice, edit tx: Tx, last_day: Date) -> List<Unsup
           entry.status,
           is_taught(calendar, history, entry.school_id, entry.day, entry.period),
           matching.conflict(entry, confirmed),
+          each.is_excused,
           each.is_reported,
         ),
         rejections: each.rejections,
