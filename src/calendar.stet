@@ -48,12 +48,25 @@ pub proof fn only_holidays_close_a_weekday(holidays: [Holiday], school_id: Int, 
       and not is_listed(holidays, school_id, date.day_number()))
 }
 
-pub fn Calendar.is_open_between(self, school_id: Int, after: DayNumber, before: DayNumber) -> Bool {
-  claim result == any day in after + 1..before { @is_school_day(school_id, day) }
+// The number of school days after one day and before another.
+pub spec fn Calendar.school_days(self, school_id: Int, after: Int, before: Int) -> Int {
+  claim 0 <= result <= max(before - after - 1, 0)
 
+  if before <= after + 1 { return 0 }
+  @school_days(school_id, after, before - 1)
+    + if @is_school_day(school_id, before - 1) { 1 } else { 0 }
+}
+
+pub fn Calendar.count_between(self, school_id: Int, after: DayNumber, before: DayNumber) -> Int {
+  claim result == @school_days(school_id, after, before)
+  claim (result > 0) == any day in after + 1..before { @is_school_day(school_id, day) }
+
+  var count = 0
   for day in after + 1..before {
-    if @is_school_day(school_id, day) { return true }
+    invariant count == @school_days(school_id, after, day)
+
+    if @is_school_day(school_id, day) { count += 1 }
   }
 
-  false
+  count
 }

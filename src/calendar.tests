@@ -12,8 +12,8 @@ test "a school's own holiday closes only that school" {
     Holiday { school_id: 1, first_day: day("2027-02-19"), last_day: day("2027-02-19") },
   ])
 
-  expect not calendar.is_open_between(1, day("2027-02-12"), day("2027-02-22"))
-  expect calendar.is_open_between(2, day("2027-02-12"), day("2027-02-22"))
-  expect calendar.is_open_between(1, day("2027-02-11"), day("2027-02-22"))
-  expect calendar.is_open_between(1, day("2027-02-12"), day("2027-02-23"))
+  expect calendar.count_between(1, day("2027-02-12"), day("2027-02-22")) == 0
+  expect calendar.count_between(2, day("2027-02-12"), day("2027-02-22")) == 1
+  expect calendar.count_between(1, day("2027-02-11"), day("2027-02-22")) == 1
+  expect calendar.count_between(1, day("2027-02-12"), day("2027-02-23")) == 1
 }

@@ -8,6 +8,7 @@ import server/test_db
 import ./access { Role }
 import ./database
 import ./main
+import ./pay_lines { PayLine }
 
 const admin_token: Str = "the admin's token for tests"
 
@@ -191,4 +192,11 @@ pub fn work_in_october(substitute: Person, campus: Campus, days: [Int], periods:
 
 pub fn close_payroll(last_day: Str) -> Reply {
   office().post("/payrolls", json.object().put("last_day", last_day).finish())
+}
+
+// Returns the substitute, the day of the month and the dollars of each line in one of a report's
+// lists.
+pub fn lines_in(reply: Reply, list: Str) -> List<(Int, Int, Int)> {
+  json.decode<List<PayLine>>(reply.json_at("report.{list}"))
+    .map(line => { (line.substitute_id, Int(line.day.day), line.cents / 100) })
 }

@@ -9,7 +9,9 @@ import server/http { Created }
 import server/row
 import server/verbs { Verbs }
 import ./access { PayOffice, User }
+import ./excused_days { Excused, Span }
 import ./inputs { Day, Paging }
+import ./rates { Dated }
 
 pub fn add_routes(edit router: http.Router<Text>) {
   router.change("POST /excuses", add_excuse)
@@ -72,4 +74,11 @@ fn list_excuses(user: User, filter: Filter, paging: Paging) -> Page<Excuse> {
 
 fn remove_excuse(office: PayOffice, edit tx: Tx, id: Int) {
   tx.must_change("delete from {access.excuses_to_grant(office)} where id = {id}")
+}
+
+pub fn load(office: PayOffice, edit tx: Tx, substitute_id: Int, history: [Dated]) -> Excused {
+  spans = tx.all<Span>(
+    "select * from {access.excuses_for_office(office)} where substitute_id = {substitute_id}"
+  )
+  Excused(spans, history)
 }

@@ -1,8 +1,8 @@
 import keys
 import server/scenarios { Reply }
 import ./district {
-  add_ash, add_person, claim_periods, close_payroll, declare_holiday, excuse, october, office,
-  with_leave, with_server, work_in_october,
+  add_ash, add_person, claim_periods, close_payroll, declare_holiday, excuse, lines_in, october,
+  office, with_leave, with_server, work_in_october,
 }
 
 with scenarios
@@ -138,5 +138,22 @@ test "an entry's other refusals come before its excuse, and that before a missin
       (ids[2], "excused"),
       (ids[3], "no_school"),
     ]
+  })
+}
+
+// ## Pay
+
+test "another substitute covers an excused day, and the run goes on" {
+  with_leave((ash, ann) => {
+    bo = add_person("bo", :substitute)
+    work_in_october(ann, ash, [5, 6, 8])
+    _ = excuse(ann, october(7), october(7))
+    work_in_october(bo, ash, [7])
+    expect lines_in(close_payroll(october(7)), "pay_lines")
+      == [(ann.id, 5, 100), (ann.id, 6, 100), (bo.id, 7, 100)]
+
+    closed = close_payroll(october(9))
+    expect lines_in(closed, "pay_lines") == [(ann.id, 8, 150)]
+    expect lines_in(closed, "back_pay") == [(ann.id, 5, 50), (ann.id, 6, 50)]
   })
 }

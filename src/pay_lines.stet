@@ -5,6 +5,7 @@ import sql { Row }
 import time { Date }
 import server/db { Tx }
 import ./access { PayOffice }
+import ./excuses
 import ./holidays
 import ./rate_history
 import ./rates { Dated, DayMinutes }
@@ -39,8 +40,9 @@ pub fn due(office: PayOffice, edit tx: Tx, closed_through: Date?, last_day: Date
   var lines = List<PayLine>()
   for substitute_id in substitute_ids {
     covers = covers_of(matched(office, edit tx, substitute_id, last_day), history)
+    excused = excuses.load(office, edit tx, substitute_id, history)
     paid = paid_so_far(office, edit tx, substitute_id)
-    for day_number, line in settlement.lines_due(calendar, covers, paid) {
+    for day_number, line in settlement.lines_due(calendar, excused, covers, paid) {
       day = Date.from_day_number(day_number)
       lines.push(PayLine {
         substitute_id,

@@ -1,24 +1,17 @@
 import keys
 import tasks
 import server/db
-import server/scenarios { Reply }
+import server/scenarios
 import server/test_db
 import ./district {
-  add_elm, add_oak, add_person, claim_periods, close_payroll, declare_holiday, office, put_rates,
-  with_rates, with_server, work,
+  add_elm, add_oak, add_person, claim_periods, close_payroll, declare_holiday, lines_in, office,
+  put_rates, with_rates, with_server, work,
 }
 
 with scenarios
 with Keys, keys.KeyChecks = district.fake_keys()
 
 const all_day: [Int] = [1, 2, 3, 4, 5, 6]
-
-// Returns the substitute, the day of the month and the dollars of each line in one of a report's
-// lists.
-fn lines_in(reply: Reply, list: Str) -> List<(Int, Int, Int)> {
-  json.decode<List<PayLine>>(reply.json_at("report.{list}"))
-    .map(line => { (line.substitute_id, Int(line.day.day), line.cents / 100) })
-}
 
 test "two substitutes share an absence, and one makes a full day across schools" {
   with_rates(() => {

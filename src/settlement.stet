@@ -2,6 +2,7 @@
 // paid the difference from what earlier payrolls paid for it. So back pay needs no rule of its own.
 import ./calendar { Calendar }
 import ./days { Workday, day_off }
+import ./excused_days { Excused }
 import ./runs { Cover, Shift }
 
 // `cents` is negative if the date was overpaid.
@@ -21,18 +22,27 @@ spec fn minutes_on(covers: [Cover], day: Int) -> Int {
   covers.sum(cover => if cover.day == day { cover.minutes } else { 0 })
 }
 
-spec fn long_term_minutes_on(calendar: Calendar, covers: [Cover], day: Int) -> Int {
+spec fn long_term_minutes_on(
+  calendar: Calendar,
+  excused: Excused,
+  covers: [Cover],
+  day: Int,
+) -> Int {
   range_list(0, covers.size).sum(at => {
     cover = covers[at]
-    if cover.day == day and runs.is_long_term(calendar, covers, at) { cover.minutes } else { 0 }
+    if cover.day == day and runs.is_long_term(calendar, excused, covers, at) {
+      cover.minutes
+    } else {
+      0
+    }
   })
 }
 
 // What the date of `cover` earns, for its work at all schools together.
-spec fn earned(calendar: Calendar, covers: [Cover], cover: Cover) -> Int {
+spec fn earned(calendar: Calendar, excused: Excused, covers: [Cover], cover: Cover) -> Int {
   days.cents_for(
     minutes_on(covers, cover.day),
-    long_term_minutes_on(calendar, covers, cover.day),
+    long_term_minutes_on(calendar, excused, covers, cover.day),
     cover.rates,
   )
 }
@@ -46,12 +56,17 @@ pub spec fn has_one_rate_a_day(covers: [Cover]) -> Bool {
 }
 
 // Each Map's keys are day numbers.
-pub fn lines_due(calendar: Calendar, covers: [Cover], paid: Map<Int, Int>) -> Map<Int, Line> {
+pub fn lines_due(
+  calendar: Calendar,
+  excused: Excused,
+  covers: [Cover],
+  paid: Map<Int, Int>,
+) -> Map<Int, Line> {
   proved require has_one_rate_a_day(covers)
 
   // Once these lines are paid, each date has been paid exactly what it earns.
   claim every cover in covers {
-    paid_after(paid, result, cover.day) == earned(calendar, covers, cover)
+    paid_after(paid, result, cover.day) == earned(calendar, excused, covers, cover)
   }
 
   // Whoever worked has had at least half an ordinary day, and nobody more than one long-term day.
@@ -68,12 +83,19 @@ pub fn lines_due(calendar: Calendar, covers: [Cover], paid: Map<Int, Int>) -> Ma
     if covers.all(cover => cover.day != day) { paid_after(paid, result, day) == 0 }
   }
 
-  shifts = runs.mark_long_term(calendar, covers)
+  shifts = runs.mark_long_term(calendar, excused, covers)
   workdays = days.build(shifts)
   prove every cover in covers {
-    (workdays.get(cover.day) else day_off).cents == earned(calendar, covers, cover)
+    (workdays.get(cover.day) else day_off).cents == earned(calendar, excused, covers, cover)
   } by {
-    is_what_was_earned(calendar, covers, shifts, cover, workdays.get(cover.day) else day_off)
+    is_what_was_earned(
+      calendar,
+      excused,
+      covers,
+      shifts,
+      cover,
+      workdays.get(cover.day) else day_off,
+    )
   }
 
   differences(workdays, paid)
@@ -81,6 +103,7 @@ pub fn lines_due(calendar: Calendar, covers: [Cover], paid: Map<Int, Int>) -> Ma
 
 proof fn is_what_was_earned(
   calendar: Calendar,
+  excused: Excused,
   covers: [Cover],
   shifts: [Shift],
   cover: Cover,
@@ -88,17 +111,18 @@ proof fn is_what_was_earned(
 ) {
   require has_one_rate_a_day(covers), covers.has(cover), shifts.size == covers.size
   require every at, shift in shifts {
-    shift.cover == covers[at] and shift.is_long_term == runs.is_long_term(calendar, covers, at)
+    shift.cover == covers[at]
+      and shift.is_long_term == runs.is_long_term(calendar, excused, covers, at)
   }
 
   require days.adds_up(workday, shifts.filter(shift => shift.cover.day == cover.day))
-  claim workday.cents == earned(calendar, covers, cover)
+  claim workday.cents == earned(calendar, excused, covers, cover)
 
   spec that_day = shifts.filter(shift => shift.cover.day == cover.day)
   prove that_day.size > 0
   prove that_day.sum(shift => shift.cover.minutes) == minutes_on(covers, cover.day)
   prove that_day.filter(shift => shift.is_long_term).sum(shift => shift.cover.minutes)
-    == long_term_minutes_on(calendar, covers, cover.day)
+    == long_term_minutes_on(calendar, excused, covers, cover.day)
 }
 
 fn differences(workdays: Map<Int, Workday>, paid: Map<Int, Int>) -> Map<Int, Line> {

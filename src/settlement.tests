@@ -10,6 +10,8 @@ const usual = Rates {
   long_term_days: 3,
 }
 
+const no_excuses = Excused([], [])
+
 // A world that's small enough for runs to be common: two teachers, at two schools, for 12 days.
 type Offset = Int where 0 <= it < 12
 type Teacher = Int where 1 <= it <= 2
@@ -90,7 +92,7 @@ fn model_cents(works: [Work], closed: [Closed], day: Int) -> Int {
 test "the day that completes a run brings the back pay for the days before it" {
   works = [0, 1, 2].map(day => Work { teacher: 1, day, hours: 4 })
   paid = Map.of_pairs([(monday, 100_00), (monday + 2, 100_00), (monday + 9, 50_00)])
-  lines = lines_due(Calendar([]), covers_of(works), paid)
+  lines = lines_due(Calendar([]), no_excuses, covers_of(works), paid)
   expect lines.map((day, line) => (day - monday, line.cents))
     == [(0, 50_00), (1, 150_00), (2, 50_00), (9, -50_00)]
 }
@@ -101,7 +103,7 @@ test "as timesheets arrive in any order, pay follows the model and is never take
 ) {
   var paid = Map<Int, Int>()
   for count in 0..=works.size {
-    for day, line in lines_due(calendar_of(closed), covers_of(works[..count]), paid) {
+    for day, line in lines_due(calendar_of(closed), no_excuses, covers_of(works[..count]), paid) {
       expect line.cents > 0
       paid.get_or_insert(day, 0) += line.cents
     }
@@ -117,8 +119,8 @@ test "another holiday never lowers anyone's pay" (
   closed: List<Closed>,
   more: Closed,
 ) {
-  before = lines_due(calendar_of(closed), covers_of(works), Map())
+  before = lines_due(calendar_of(closed), no_excuses, covers_of(works), Map())
   paid = Map.of_pairs(before.map((day, line) => (day, line.cents)))
-  after = lines_due(calendar_of(closed + [more]), covers_of(works), paid)
+  after = lines_due(calendar_of(closed + [more]), no_excuses, covers_of(works), paid)
   expect after.all((_, line) => line.cents > 0)
 }
