@@ -267,6 +267,34 @@ pub fn is_excused(edit tx: Tx, substitute_id: Int, day: Date) -> Bool {
     is not none
 }
 
+// ## One substitute's work
+
+// Permission to read the rows that this substitute's runs are found from.
+pub check Work { substitute_id: Int }
+
+pub fn work_for_office(_: PayOffice, substitute_id: Int) -> Work { Work { substitute_id } }
+
+pub fn visible_work(user: User, edit tx: Tx, substitute_id: Int) -> Work {
+  match user.role {
+    :pay_office => check_is_substitute(edit tx, substitute_id)
+    :substitute if user.id == substitute_id => {}
+    :substitute | :teacher | :secretary => fail error.forbidden()
+  }
+
+  Work { substitute_id }
+}
+
+pub fn Work.entries(self) -> sql.Rows<Entries> {
+  Entries.rows().read_only().where("substitute_id = {@substitute_id}")
+}
+
+pub fn Work.excuses(self) -> sql.Rows<Excuses> {
+  Excuses.rows().read_only().where("substitute_id = {@substitute_id}")
+}
+
+// These are every teacher's, so they're only for joining to the entries.
+pub fn absences_to_match(_: Work) -> sql.Rows<Absences> { Absences.rows().read_only() }
+
 // ## Pay
 
 pub type RateHistory {}

@@ -8,7 +8,7 @@ import server/db { Page, Tx }
 import server/http { Created }
 import server/row
 import server/verbs { Verbs }
-import ./access { PayOffice, User }
+import ./access { PayOffice, User, Work }
 import ./excused_days { Excused, Span }
 import ./inputs { Day, Paging }
 import ./rates { Dated }
@@ -76,9 +76,6 @@ fn remove_excuse(office: PayOffice, edit tx: Tx, id: Int) {
   tx.must_change("delete from {access.excuses_to_grant(office)} where id = {id}")
 }
 
-pub fn load(office: PayOffice, edit tx: Tx, substitute_id: Int, history: [Dated]) -> Excused {
-  spans = tx.all<Span>(
-    "select * from {access.excuses_for_office(office)} where substitute_id = {substitute_id}"
-  )
-  Excused(spans, history)
+pub fn load(work: Work, edit tx: Tx, history: [Dated]) -> Excused {
+  Excused(tx.all<Span>("select first_day, last_day from {work.excuses()}"), history)
 }

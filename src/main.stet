@@ -22,6 +22,7 @@ import ./rate_history
 import ./schedules
 import ./schools
 import ./timesheets
+import ./work_history
 
 // Whichever route confirms an entry, the same transaction has found that it has no conflict with
 // the confirmed ones that it read, that its substitute isn't excused that day, and that its school
@@ -79,6 +80,7 @@ fn add_routes(edit router: http.Router<Text>) {
   excuses.add_routes(edit router)
   rate_history.add_routes(edit router)
   payrolls.add_routes(edit router)
+  work_history.add_routes(edit router)
   router.health("/healthz", () => true)
 }
 

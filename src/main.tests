@@ -21,6 +21,7 @@ fn set_up_school(name: Str) -> Customer {
   _ = campus.secretary.confirm(ids[2..])
   _ = campus.secretary.reject(ids[1..2])
   _ = district.excuse(substitute, "2027-02-02", "2027-02-03")
+  _ = substitute.client.get("/accounts/{substitute.id}/runs")
   _ = close_payroll("2027-02-{(10 + campus.id).zero_pad(2)}")
   for ends in ["09:00", "09:30"] {
     _ = district.put_schedule(campus.id, "2027-03-01", [("08:00", ends)])

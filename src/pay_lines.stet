@@ -4,7 +4,7 @@ import json { Json }
 import sql { Row }
 import time { Date }
 import server/db { Tx }
-import ./access { PayOffice }
+import ./access { PayOffice, Work }
 import ./excuses
 import ./holidays
 import ./rate_history
@@ -39,8 +39,9 @@ pub fn due(office: PayOffice, edit tx: Tx, closed_through: Date?, last_day: Date
 
   var lines = List<PayLine>()
   for substitute_id in substitute_ids {
-    covers = covers_of(matched(office, edit tx, substitute_id, last_day), history)
-    excused = excuses.load(office, edit tx, substitute_id, history)
+    work = access.work_for_office(office, substitute_id)
+    covers = load_covers(work, edit tx, history, last_day)
+    excused = excuses.load(work, edit tx, history)
     paid = paid_so_far(office, edit tx, substitute_id)
     for day_number, line in settlement.lines_due(calendar, excused, covers, paid) {
       day = Date.from_day_number(day_number)
@@ -61,15 +62,19 @@ pub fn due(office: PayOffice, edit tx: Tx, closed_through: Date?, last_day: Date
   lines.sorted_by(line => (line.substitute_id, line.day))
 }
 
+// Returns the work that's to be paid up to `last_day`, by teacher and then by date.
+pub fn load_covers(work: Work, edit tx: Tx, history: [Dated], last_day: Date) -> List<Cover> {
+  covers_of(matched(work, edit tx, last_day), history)
+}
+
 data Matched is Row { teacher_id: Int, school_id: Int, day: Date, minutes: DayMinutes }
 
 // A period is paid only if the teacher, the substitute and the secretary all agree on it.
-fn matched(office: PayOffice, edit tx: Tx, substitute_id: Int, last_day: Date) -> List<Matched> {
+fn matched(work: Work, edit tx: Tx, last_day: Date) -> List<Matched> {
   tx.all<Matched>("""
     select teacher_id, entry.school_id, day, sum(ends - starts) as minutes
-    from {access.entries_for_office(office)}
-      join {access.absences_for_office(office)} using (teacher_id, day, period)
-    where substitute_id = {substitute_id} and status = 'confirmed' and day <= {last_day}
+    from {work.entries()} join {access.absences_to_match(work)} using (teacher_id, day, period)
+    where status = 'confirmed' and day <= {last_day}
     group by teacher_id, entry.school_id, day
     order by teacher_id, day
     """)

@@ -40,6 +40,8 @@ test "nobody else can tell which days Ann has been paid for, or how much" {
       "/pay-lines?limit=1",
       "/pay-lines?substitute_id={ann.id}&limit=1",
       "/pay-lines?substitute_id={ann.id}&first_day={wednesday}&last_day={wednesday}",
+      "/accounts/{bo.id}/runs",
+      "/accounts/{ann.id}/runs",
       "/payrolls/preview?last_day={wednesday}",
     ])
   })

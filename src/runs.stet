@@ -33,7 +33,7 @@ spec fn ends_run(
 }
 
 // Returns the first day that ends a run, of those after `worked` and before `before`.
-fn first_break(
+pub fn first_break(
   calendar: Calendar,
   excused: Excused,
   school_id: Int,
@@ -60,7 +60,7 @@ fn first_break(
   none
 }
 
-fn continues(calendar: Calendar, excused: Excused, earlier: Cover, later: Cover) -> Bool {
+pub fn continues(calendar: Calendar, excused: Excused, earlier: Cover, later: Cover) -> Bool {
   // Only a missed school day breaks a run, and a holiday isn't one.
   claim result
     == (earlier.teacher_id == later.teacher_id and every day in earlier.day + 1..later.day {

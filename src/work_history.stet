@@ -1,0 +1,28 @@
+// Shows a substitute's runs to them and to the pay office. It reads what a close up to today would.
+import json { Json }
+import time
+import server/db { Tx }
+import server/http
+import server/verbs { Verbs }
+import ./access { User }
+import ./excuses
+import ./holidays
+import ./pay_lines
+import ./rate_history
+import ./run_summaries { Run }
+
+pub fn add_routes(edit router: http.Router<Text>) {
+  router.query("GET /accounts/:id/runs", list_runs)
+}
+
+data Runs is Json { runs: List<Run> }
+
+fn list_runs(user: User, edit tx: Tx, id: Int) -> Runs {
+  work = access.visible_work(user, edit tx, id)
+  today = time.date(Clock.now())
+  history = rate_history.load(edit tx)
+  covers = pay_lines.load_covers(work, edit tx, history, today)
+  excused = excuses.load(work, edit tx, history)
+  calendar = holidays.load_calendar(edit tx)
+  Runs { runs: run_summaries.list(calendar, excused, covers, today.day_number()) }
+}
