@@ -28,15 +28,18 @@ pub table Timetable | bells: [(Int, Int, Int)] {
   rotated           | [(3, 450, 480), (2, 480, 570), (1, 570, 630)]
 }
 
-pub table Tariff | daily: Int | long_term: Int | full_day: Int | run_length: Int {
-  usual          | 100_00     | 150_00         | 180           | 3
-  raised         | 110_01     | 170_00         | 120           | 2
-  strict         | 90_00      | 130_01         | 240           | 4
+pub table Tariff | daily: Int | long_term: Int | full_day: Int | run_length: Int
+    | max_excused: Int {
+  usual       | 100_00 | 150_00 | 180 | 3 | 2
+  raised      | 110_01 | 170_00 | 120 | 2 | 3
+  strict      | 90_00  | 130_01 | 240 | 4 | 1
+  unforgiving | 100_00 | 150_00 | 180 | 3 | 0
 }
 
 pub data Slot { day: Int, teacher: Teacher, period: Int }
 pub data Claim { slot: Slot, substitute: Substitute }
 pub data Holiday { school: School?, first_day: Int, last_day: Int }
+pub data Excuse { substitute: Substitute, first_day: Int, last_day: Int }
 pub type Status = pending | confirmed | rejected
 
 // A report. With no periods, it's for all of them.
@@ -47,6 +50,7 @@ pub data Model {
   absences: List<Slot> = [],
   entries: Map<Claim, Status> = Map(),
   holidays: List<Holiday> = [],
+  excuses: List<Excuse> = [],
   schedules: Map<(School, Int), Timetable> =
     Map.of_pairs([((School.oak, 1), Timetable.early), ((School.elm, 1), Timetable.late)]),
   tariffs: Map<Int, Tariff> = Map.of_pairs([(1, Tariff.usual)]),
@@ -101,6 +105,14 @@ fn Model.is_elsewhere(self, entry: Claim) -> Bool {
   )
 }
 
+fn Excuse.covers(self, substitute: Substitute, day: Int) -> Bool {
+  @substitute == substitute and @first_day <= day <= @last_day
+}
+
+fn Model.is_excused(self, substitute: Substitute, day: Int) -> Bool {
+  @excuses.any(each => each.covers(substitute, day))
+}
+
 // ## Requests
 // Those that can be refused return whether they were accepted.
 
@@ -144,6 +156,7 @@ pub fn Model.confirm(edit self, claims: [Claim]) -> Bool {
       return false
     }
 
+    if @is_excused(each.substitute, each.slot.day) { return false }
     next.entries[each] = :confirmed
     next.listed_rejected.retain(listed => listed != each)
   }
@@ -196,6 +209,45 @@ pub fn Model.set_schedule(edit self, school: School, day: Int, timetable: Timeta
   @correct_to(next)
 }
 
+pub fn Model.add_excuse(edit self, excuse: Excuse) -> Bool {
+  if @confirmed().any(each => excuse.covers(each.substitute, each.slot.day)) { return false }
+  @excuses.push(excuse)
+  true
+}
+
+// ## Runs
+
+pub data Run {
+  teacher: Teacher,
+  worked: List<Int> = [],
+  excused_days: Int = 0,
+  long_term_on: Int? = none,
+  broken_on: Int? = none,
+}
+
+// Goes through the school days one at a time, up to `last_day`.
+pub fn Model.runs(self, substitute: Substitute, teacher: Teacher, last_day: Int) -> List<Run> {
+  var runs = List<Run>(), run = Run { teacher }, missed = 0
+  for day in 1..=last_day {
+    if not @is_open(teacher.school, day) { continue }
+    if @payable(substitute, day).any(slot => slot.teacher == teacher) {
+      run.worked.push(day)
+      run.excused_days += replace(edit missed, 0)
+      if run.worked.size >= @tariff(day).run_length { run.long_term_on = run.long_term_on else day }
+    } else if not run.worked.is_empty() {
+      missed += 1
+      if not @is_excused(substitute, day) or missed > @tariff(day).max_excused {
+        run.broken_on = day
+        runs.push(replace(edit run, Run { teacher }))
+        missed = 0
+      }
+    }
+  }
+
+  if not run.worked.is_empty() { runs.push(run) }
+  runs
+}
+
 // ## Pay
 
 pub data Line {
@@ -218,18 +270,9 @@ fn Model.payable(self, substitute: Substitute, day: Int) -> List<Slot> {
   )
 }
 
-// Takes the school days that are being closed, and cuts them at each one that was missed.
 fn Model.is_long_term(self, substitute: Substitute, slot: Slot, last_day: Int) -> Bool {
-  days = List.filled_by(last_day, at => at + 1).filter(day => @is_open(slot.teacher.school, day))
-  for run in days.split_where(
-    day => @payable(substitute, day).all(each => each.teacher != slot.teacher)
-  ) {
-    for at, day in run {
-      if run.has(slot.day) and at + 1 >= @tariff(day).run_length { return true }
-    }
-  }
-
-  false
+  @runs(substitute, slot.teacher, last_day)
+    .any(run => run.worked.has(slot.day) and run.long_term_on is not none)
 }
 
 fn Model.line(self, substitute: Substitute, day: Int, last_day: Int) -> Line {
@@ -274,6 +317,7 @@ fn Model.why_unpaid(self, entry: Claim, status: Status) -> Text? {
     :pending if not @is_taught(entry.slot) => "no_school"
     :pending if @is_covered(entry.slot) => "period_taken"
     :pending if @is_elsewhere(entry) => "two_places"
+    :pending if @is_excused(entry.substitute, entry.slot.day) => "excused"
     :pending if is_reported => "unconfirmed"
     :pending | :confirmed => "no_absence"
   }

@@ -54,6 +54,8 @@ type Step =
   | set_schedule(School, Day, Timetable)
   | set_rates(Day, Tariff)
   | remove_rates(Pick)
+  | add_excuse(Substitute, Day, Days)
+  | remove_excuse(Pick)
   | close(Days)  // This many days after the last close.
 
 type Steps = List<Step> where it.size <= 40
@@ -66,6 +68,7 @@ data World {
   substitutes: List<Person>,
   model: Model = Model {},
   holiday_ids: List<Int> = [],  // In the order of the model's holidays.
+  excuse_ids: List<Int> = [],   // And of its excuses.
   payrolls: List<Reply> = [],
 }
 
@@ -82,6 +85,7 @@ fn put_rates(day: Int, tariff: Tariff) -> Reply {
     .put("long_term_daily_cents", tariff.long_term)
     .put("full_day_minutes", tariff.full_day)
     .put("long_term_days", tariff.run_length)
+    .put("max_excused_days", tariff.max_excused)
   office().put("/rates/{date(day)}", body.finish())
 }
 
@@ -195,6 +199,17 @@ fn World.take_step(edit self, step: Step) {
       expect office().delete("/rates/{date(day)}").status() == 204
       @model.tariffs.retain((each, _) => each != day)
     }
+    :add_excuse(substitute, first_day, days) => {
+      last_day = first_day + days - 1
+      reply = district.excuse(@substitutes[Int(substitute)], date(first_day), date(last_day))
+      agree(reply, 201, @model.add_excuse(model.Excuse { substitute, first_day, last_day }))
+      if reply.status() == 201 { @excuse_ids.push(reply.int_at("id")) }
+    }
+    :remove_excuse(pick) => if not @excuse_ids.is_empty() {
+      at = pick % @excuse_ids.size
+      expect district.remove_excuse(@excuse_ids.remove(at)).status() == 204
+      @model.excuses.remove(at)
+    }
     :close(days) => @close(days)
   }
 }
@@ -272,12 +287,44 @@ fn World.compare_absences(self) {
     == @model.absences.map(slot => (slot.teacher.id, date(slot.day), slot.period)).sorted()
 }
 
+data ShownRun is Json {
+  teacher_id: Int,
+  school_id: Int,
+  first_day: Text,
+  last_day: Text,
+  worked_days: Int,
+  excused_days: Int,
+  long_term_on: Text?,
+  broken_on: Text?,
+}
+
+// By this day, every excuse has run out and every run has ended.
+const last_break = 19
+
+fn World.compare_runs(self, substitute: Substitute) {
+  expected = Teacher.all
+    .flat_map(teacher => @model.runs(substitute, teacher, last_break))
+    .sorted_by(run => (run.worked[0], run.teacher.id))
+  reply = @substitutes[Int(substitute)].client.get("/accounts/{substitute.id}/runs")
+  expect json.decode_strict<List<ShownRun>>(reply.json_at("runs")) == expected.map(run => ShownRun {
+    teacher_id: run.teacher.id,
+    school_id: run.teacher.school.id,
+    first_day: date(run.worked[0]),
+    last_day: date(run.worked[run.worked.size - 1]),
+    worked_days: run.worked.size,
+    excused_days: run.excused_days,
+    long_term_on: run.long_term_on.map(date),
+    broken_on: run.broken_on.map(date),
+  })
+}
+
 fn play(steps: [Step]) {
   with_server(() => {
     var world = World()
     for step in steps {
       world.take_step(step)
       world.compare_absences()
+      for substitute in Substitute.all { world.compare_runs(substitute) }
     }
 
     for closed in world.payrolls {
@@ -335,6 +382,28 @@ test "the server and the model agree on what each leave gains" (steps: Steps) {
     :remove_holiday(0),
   ]
   play(leaves_with_gaps + steps + closing_the_gaps + ending)
+}
+
+// Each gap is at the limit or a day over it, so a holiday, an excuse or new rates can tip it.
+const runs_with_gaps: List<Step> = [
+  :work(job(:ann, :tom, 3, :first)),
+  :work(job(:ann, :eve, 3, :second)),
+  :work(job(:ann, :tom, 8, :first)),
+  :work(job(:ann, :tom, 10, :first)),
+  :work(job(:ann, :eve, 10, :second)),
+  :add_excuse(:ann, 4, 3),
+  :add_excuse(:ann, 9, 1),
+  :hand_in(job(:ann, :una, 9, :whole_day)),
+  :work(job(:bo, :una, 3, :first)),
+  :work(job(:bo, :una, 9, :first)),
+  :work(job(:bo, :una, 10, :first)),
+  :add_excuse(:bo, 4, 3),
+  :add_excuse(:bo, 6, 3),
+]
+
+test "the server and the model agree on which runs an excuse joins" (steps: Steps) {
+  set_time_limit(10m)
+  play(runs_with_gaps + steps + ending + [:remove_excuse(0), :close(1)])
 }
 
 test "each kind of correction to a closed day is settled by the next payroll" {
