@@ -12,7 +12,7 @@ OFFICE = "the admin token for this script"
 PORT = os.environ.get("PORT", "8099")
 
 # On each weekday, 250 substitutes are at work. They change teachers every two weeks, and a day in
-# twelve is missed, so some runs are long-term and some aren't.
+# twelve is missed, so some runs are long-term and some aren't. Half of the missed days are excused.
 HISTORY = """
 insert into school (name) select 'school ' || n from generate_series(1, 100) n;
 insert into bell select id, '2022-01-01', n, 420 + 60 * n, 475 + 60 * n from school, generate_series(1, 6) n;
@@ -35,7 +35,9 @@ insert into entry (substitute_id, teacher_id, school_id, day, period, starts, en
     475 + 60 * period, case when day >= '2024-12-16' and mix % 2 = 0 then 'pending' else 'confirmed' end,
     6002 + teacher_id % 100
   from job where mix % 12 <> 1;
-analyze account, absence, entry
+insert into excuse (substitute_id, first_day, last_day)
+  select substitute_id, day, day from job where mix % 24 = 1 and period = 1;
+analyze account, absence, entry, excuse
 """
 
 
@@ -90,12 +92,29 @@ def grow_leaves():
         print(f"{request[0]} {request[1]}: {time.time() - began:.2f} s", flush=True)
 
 
+def show_the_most_runs():
+    """One substitute covers all 5,000 teachers, and then has a year's excuse and new rates each day."""
+    id = call(OFFICE, "POST", "/accounts", {"name": "substitute", "role": "substitute"})[1]["id"]
+    run_sql(f"""
+        insert into rates select date '2000-01-03' + n, 12000, 18000, 240, 10, 1000 from generate_series(0, 7999) n;
+        insert into absence (teacher_id, school_id, day, period, reported_by)
+          select id, school_id, date '2000-01-03' + id::int / 100 * 7, 1, id from account where role = 'teacher';
+        insert into entry (substitute_id, teacher_id, school_id, day, period, starts, ends, status, decided_by)
+          select {id}, teacher_id, school_id, day, 1, school_id, school_id + 1, 'confirmed', 6001 + school_id
+          from absence where day < '2001-01-01';
+        insert into excuse (substitute_id, first_day, last_day)
+          select {id}, date '2001-01-01' + n, date '2002-01-01' + n from generate_series(0, 9499) n""")
+    assert len(timed("GET", f"/accounts/{id}/runs")["runs"]) == 5000
+    timed("GET", "/payrolls/preview?last_day=2025-01-16")
+
+
 def run():
     run_sql(HISTORY)
     first = timed("POST", "/payrolls", {"last_day": "2024-12-13"})
     assert timed("GET", f"/payrolls/{first['payroll']['id']}") == first
     timed("GET", "/payrolls/preview?last_day=2024-12-31")
-    for path in ("/entries?status=pending", "/absences", "/pay-lines?first_day=2024-12-01"):
+    for path in ("/entries?status=pending", "/absences", "/pay-lines?first_day=2024-12-01",
+                 "/excuses", "/accounts/5002/runs"):
         timed("GET", path)
 
     stop, statuses = threading.Event(), collections.Counter()
@@ -112,6 +131,7 @@ def run():
             each.join()
     print("the secretaries' replies meanwhile:", dict(statuses))
     assert set(statuses) == {204}
+    show_the_most_runs()
     grow_leaves()
 
 

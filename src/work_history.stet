@@ -12,7 +12,8 @@ import ./rate_history
 import ./run_summaries { Run }
 
 pub fn add_routes(edit router: http.Router<Text>) {
-  router.query("GET /accounts/:id/runs", list_runs)
+  // The list isn't paged, and each of its runs may be followed across 1,000 excused days.
+  router.with(http.Options { cpu: 10s }, group => group.query("GET /accounts/:id/runs", list_runs))
 }
 
 data Runs is Json { runs: List<Run> }

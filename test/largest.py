@@ -2,6 +2,7 @@
 """Sends the built program its largest requests, and races real confirmations."""
 import json, os, subprocess, time, urllib.error, urllib.request
 from concurrent.futures import ThreadPoolExecutor
+from datetime import date, timedelta
 
 OFFICE = "the admin token for this script"
 
@@ -96,6 +97,34 @@ def run():
     ok(OFFICE, "DELETE", f"/holidays/{holiday['id']}")
     third = ok(OFFICE, "POST", "/payrolls", {"last_day": "2025-02-28"})["report"]
     assert len(third["uncovered"]) == 262 * 31
+
+    # The longest excuses carry a run across 1,000 school days, which are 200 weeks, and no further.
+    on = lambda days: str(date(2010, 1, 4) + timedelta(days))
+    ok(OFFICE, "PUT", f"/schools/{school}/schedules/{on(0)}", {"periods": bells})
+    ok(OFFICE, "PUT", f"/rates/{on(0)}", {**rates, "long_term_days": 2, "max_excused_days": 1000})
+    ill_id, ill = add_person("substitute")
+    excuse = lambda first, last: call(
+        OFFICE, "POST", "/excuses", {"substitute_id": ill_id, "first_day": first, "last_day": last})[0]
+    worked = [0, 1401, 2803]
+    for day in worked:
+        ok(teacher, "POST", "/absences", {"first_day": on(day)})
+        assert confirm(hand_in(ill, on(day))) == 204
+    for after, before in zip(worked, worked[1:]):
+        for first in range(after + 1, before, 100):
+            assert excuse(on(first), on(min(first + 365, before - 1))) == 201
+    runs = ok(ill, "GET", f"/accounts/{ill_id}/runs")["runs"]
+    assert [(each["excused_days"], each["long_term_on"], each["broken_on"]) for each in runs] == [
+        (1000, on(1401), on(2802)), (0, None, on(2804))]
+    fourth = ok(OFFICE, "POST", "/payrolls", {"last_day": "2025-03-31"})["report"]
+    assert [line["cents"] for line in fourth["back_pay"]] == [100_000_000, 100_000_000, 99_999_999]
+
+    # An excuse and a confirmation for one date arrive together.
+    with ThreadPoolExecutor(2) as pool:
+        for week in range(410, 450):
+            day = on(7 * week)
+            ids = hand_in(ill, day)[:1]
+            sent = [pool.submit(confirm, ids), pool.submit(excuse, day, day)]
+            assert [each.result() for each in sent] in ([204, 409], [409, 201])
 
 
 with open("server.log", "w") as log:
