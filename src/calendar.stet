@@ -50,6 +50,7 @@ pub proof fn only_holidays_close_a_weekday(holidays: [Holiday], school_id: Int, 
 
 // The number of school days after one day and before another.
 pub spec fn Calendar.school_days(self, school_id: Int, after: Int, before: Int) -> Int {
+  decreases max(before - after, 0)
   claim 0 <= result <= max(before - after - 1, 0)
 
   if before <= after + 1 { return 0 }

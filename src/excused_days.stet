@@ -56,3 +56,10 @@ pub proof fn allows_by_its_own_rates(excuses: [Span], history: [Dated], date: Da
       and rates.in_force(history, date) is some(dated)
       and dated.rates.max_excused_days >= nth)
 }
+
+// Whether this has each of `other`'s dates, with the same limit.
+pub spec fn Excused.includes(self, other: Excused) -> Bool {
+  every day: Int {
+    if other.limits.has(day) { @limits.get(day) == other.limits.get(day) }
+  }
+}

@@ -208,3 +208,36 @@ pub proof fn no_higher_rate_without_a_run(
     is_unbroken(calendar, excused, covers, run_start(calendar, excused, covers, last), last)
   }
 }
+
+// A day that has the higher rate keeps it when more dates are excused.
+pub proof fn stays_long_term(
+  calendar: Calendar,
+  excused: Excused,
+  more: Excused,
+  covers: [Cover],
+  at: Int,
+) {
+  require more.includes(excused)
+  claim if is_long_term(calendar, excused, covers, at) { is_long_term(calendar, more, covers, at) }
+
+  prove every i: Int {
+    run_start(calendar, more, covers, i)
+      == run_start(calendar, more, covers, run_start(calendar, excused, covers, i))
+  } by {
+    is_never_split(calendar, excused, more, covers, i)
+  }
+}
+
+proof fn is_never_split(
+  calendar: Calendar,
+  excused: Excused,
+  more: Excused,
+  covers: [Cover],
+  at: Int,
+) {
+  require more.includes(excused)
+  claim run_start(calendar, more, covers, at)
+    == run_start(calendar, more, covers, run_start(calendar, excused, covers, at))
+
+  if at > 0 { is_never_split(calendar, excused, more, covers, at - 1) }
+}

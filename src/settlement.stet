@@ -2,7 +2,8 @@
 // paid the difference from what earlier payrolls paid for it. So back pay needs no rule of its own.
 import ./calendar { Calendar }
 import ./days { Workday, day_off }
-import ./excused_days { Excused }
+import ./excused_days { Excused, Span }
+import ./rates { Dated }
 import ./runs { Cover, Shift }
 
 // `cents` is negative if the date was overpaid.
@@ -45,6 +46,35 @@ spec fn earned(calendar: Calendar, excused: Excused, covers: [Cover], cover: Cov
     long_term_minutes_on(calendar, excused, covers, cover.day),
     cover.rates,
   )
+}
+
+// Adding excuses never lowers what any date earns.
+pub proof fn excuses_never_lower_pay(
+  calendar: Calendar,
+  history: [Dated],
+  excuses: [Span],
+  more: [Span],
+  covers: [Cover],
+  cover: Cover,
+) {
+  require every excuse in excuses { more.has(excuse) }
+  claim earned(calendar, Excused(excuses, history), covers, cover)
+    <= earned(calendar, Excused(more, history), covers, cover)
+
+  spec before = Excused(excuses, history)
+  spec after = Excused(more, history)
+  prove after.includes(before)
+  prove every at in 0..covers.size {
+    if runs.is_long_term(calendar, before, covers, at) {
+      runs.is_long_term(calendar, after, covers, at)
+    }
+  } by {
+    runs.stays_long_term(calendar, before, after, covers, at)
+  }
+
+  prove 0
+    <= long_term_minutes_on(calendar, before, covers, cover.day)
+    <= long_term_minutes_on(calendar, after, covers, cover.day)
 }
 
 pub spec fn has_one_rate_a_day(covers: [Cover]) -> Bool {
