@@ -79,7 +79,7 @@ pub fn continues(calendar: Calendar, excused: Excused, earlier: Cover, later: Co
 }
 
 // The position of the first cover of the run that has the cover at `at`.
-spec fn run_start(calendar: Calendar, excused: Excused, covers: [Cover], at: Int) -> Int {
+pub spec fn run_start(calendar: Calendar, excused: Excused, covers: [Cover], at: Int) -> Int {
   claim result <= at
 
   if 0 < at < covers.size and continues(calendar, excused, covers[at - 1], covers[at]) {
@@ -240,4 +240,27 @@ proof fn is_never_split(
     == run_start(calendar, more, covers, run_start(calendar, excused, covers, at))
 
   if at > 0 { is_never_split(calendar, excused, more, covers, at - 1) }
+}
+
+// If `first` to `last` is a whole run, its own days decide whether it's long-term.
+pub proof fn whole_run_decides(
+  calendar: Calendar,
+  excused: Excused,
+  covers: [Cover],
+  first: Int,
+  last: Int,
+) {
+  require 0 <= first <= last < covers.size
+  require run_start(calendar, excused, covers, last) == first
+  require run_start(calendar, excused, covers, last + 1) == last + 1
+  claim every at in first..last + 1 {
+    covers[at].teacher_id == covers[last].teacher_id
+      and is_long_term(calendar, excused, covers, at)
+        == any i, cover in covers[first..last + 1] { i + 1 >= cover.rates.long_term_days }
+  }
+
+  prove is_unbroken(calendar, excused, covers, first, last)
+
+  shares_start(calendar, excused, covers, first, last)
+  prove every at in last + 1..covers.size { run_start(calendar, excused, covers, at) > last }
 }
