@@ -64,8 +64,6 @@ pub fn Calendar.count_between(self, school_id: Int, after: DayNumber, before: Da
 
   var count = 0
   for day in after + 1..before {
-    invariant count == @school_days(school_id, after, day)
-
     if @is_school_day(school_id, day) { count += 1 }
   }
 

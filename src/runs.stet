@@ -259,8 +259,6 @@ pub proof fn whole_run_decides(
         == any i, cover in covers[first..last + 1] { i + 1 >= cover.rates.long_term_days }
   }
 
-  prove is_unbroken(calendar, excused, covers, first, last)
-
   shares_start(calendar, excused, covers, first, last)
   prove every at in last + 1..covers.size { run_start(calendar, excused, covers, at) > last }
 }

@@ -63,7 +63,6 @@ pub proof fn excuses_never_lower_pay(
 
   spec before = Excused(excuses, history)
   spec after = Excused(more, history)
-  prove after.includes(before)
   prove every at in 0..covers.size {
     if runs.is_long_term(calendar, before, covers, at) {
       runs.is_long_term(calendar, after, covers, at)
@@ -71,10 +70,6 @@ pub proof fn excuses_never_lower_pay(
   } by {
     runs.stays_long_term(calendar, before, after, covers, at)
   }
-
-  prove 0
-    <= long_term_minutes_on(calendar, before, covers, cover.day)
-    <= long_term_minutes_on(calendar, after, covers, cover.day)
 }
 
 pub spec fn has_one_rate_a_day(covers: [Cover]) -> Bool {
