@@ -3,7 +3,7 @@
 An HTTP service on Postgres for one school district. Teachers report absences by period, substitutes
 claim the periods they covered, and secretaries confirm them. Each payroll close prices every day
 afresh and pays the difference from earlier payrolls, so a late timesheet brings its back pay by
-itself. NOTES.md has the pay rules.
+itself, and so does excusing a missed day. NOTES.md has the pay rules.
 
 ## Running it
 
@@ -48,6 +48,9 @@ before that migration, since a period that it withdrew could come back. It won't
 An entry from before rejections were counted doesn't say whether it was confirmed between two of
 them. If it may have been paid since a payroll listed it as rejected, the next close lists it again.
 
+A build from before excuses would confirm an excused date, and take back the pay that an excuse
+brought. So stop it before you add one. It won't start after the `create_excuse` migration.
+
 ## Routes
 
 | Route | Who | What |
@@ -55,7 +58,7 @@ them. If it may have been paid since a payroll listed it as rejected, the next c
 | `POST /schools` | pay office | `name` |
 | `PUT /schools/:id/schedules/:first_day` | pay office | The periods' times, from that day until the next schedule. Their numbers may come in any order |
 | `POST /holidays`, `DELETE /holidays/:id` | pay office | `first_day`, `last_day`, and `school_id` unless it's the whole district's |
-| `PUT`, `DELETE /rates/:first_day` | pay office | The rates and thresholds, from that day until the next ones |
+| `PUT`, `DELETE /rates/:first_day` | pay office | The rates and thresholds, from that day until the next ones. `max_excused_days` is 5 if it's left out |
 | `POST /accounts` | pay office | `name`, `role`, and `school_id` for a `teacher` or `secretary`. The other roles are `substitute` and `pay_office` |
 | `POST`, `DELETE /accounts/:id/token` | pay office | Replaces or revokes the account's bearer token |
 | `GET /schools`, `/schools/:id/schedules/:day`, `/holidays`, `/rates` | everyone | |
@@ -64,17 +67,28 @@ them. If it may have been paid since a payroll listed it as rejected, the next c
 | `POST /timesheets`, `DELETE /entries/:id` | substitute | `teacher_id`, `day` and `periods`. Each period becomes an entry |
 | `POST /entries/confirm`, `/entries/reject` | secretary | Up to 500 `entry_ids`, all or none |
 | `GET /absences`, `/entries?status=` | everyone | Your own, a secretary's school's, or all for the pay office |
+| `POST /excuses`, `DELETE /excuses/:id` | pay office | `substitute_id`, `first_day`, and optionally `last_day` |
+| `GET /excuses?substitute_id=` | substitute, pay office | Your own excuses, or everyone's |
+| `GET /accounts/:id/runs` | that substitute, pay office | The runs in all of their reported and confirmed work, closed or not |
 | `GET /payrolls/preview?last_day=` | pay office | The report that a close would give |
 | `POST /payrolls` | pay office | Closes the days up to `last_day` |
 | `GET /payrolls`, `/payrolls/:id` | pay office | Closed payrolls, and one's report |
 | `GET /pay-lines?substitute_id=` | substitute, pay office | Your own lines, or everyone's |
 
-Lists, apart from the rates, take `limit` and `after` (the last page's `next`). Absences, entries and
-pay lines also take `first_day` and `last_day`. A write may have an `idempotency-key` header.
+Lists, apart from the rates and runs, take `limit` and `after` (the last page's `next`). Absences,
+entries and pay lines also take `first_day` and `last_day`. A write may have an `idempotency-key` header.
 
 A report has `totals` by substitute, `pay_lines` for its own days, `back_pay` for earlier ones, and the
 `uncovered` and `unsupported` periods. An unsupported period's `reason` is `unconfirmed`,
-`no_absence`, `period_taken`, `two_places`, `no_school` or `rejected`.
+`no_absence`, `excused`, `period_taken`, `two_places`, `no_school` or `rejected`.
+
+Runs come in order of `first_day` and then `teacher_id`. Each has:
+- `teacher_id` and `school_id`.
+- `first_day` and `last_day`, its first and last days worked.
+- `worked_days`, its length, and `excused_days`, the school days missed between those two.
+- `long_term_on`, the day when it first reached the length then in force, or null.
+- `broken_on`, the first school day after `last_day` that's unexcused or over the limit. It's null
+  unless that day is before today, in UTC.
 
 ## How sure it is
 
@@ -82,8 +96,12 @@ A report has `totals` by substitute, `pay_lines` for its own days, `back_pay` fo
 - The check before a confirmation finds a conflict exactly when the period already has a substitute,
   or this one is confirmed for any of the same minutes.
 - School days are exactly the weekdays that aren't a holiday of that school or of the district.
-- A day is long-term exactly when its run gets long enough, and then so is each day of that run. Only a
-  missed school day breaks a run, and nobody has the higher rate without an unbroken one.
+- A day is long-term exactly when its run has enough days worked, and then so is each day of that run.
+  Nobody has the higher rate without an unbroken run.
+- A run is broken exactly by a missed school day that has no excuse, or is over its own date's limit.
+- Adding an excuse never lowers what any date earns.
+- Each day worked is in a listed run, which is shown as long-term exactly if a close of the same rows
+  gives its days the higher rate.
 - Each day is priced at the latest rates that had started by then, for the teacher, the school and
   the minutes in its row.
 - A close's lines, added to what was paid before, come to exactly the price of each date's minutes
@@ -94,17 +112,17 @@ A report has `totals` by substitute, `pay_lines` for its own days, `back_pay` fo
   its `totals`.
 
 **Proved of every route:** it confirms an entry only once the same transaction has found a school day,
-the period in that day's schedule, and no conflict with the confirmed entries that it read. It
-withdraws an absence or adds a holiday only once that transaction has looked for confirmed work and
-found none. It also withdraws an absence only after the call that takes its date out of the teacher's
-leaves. These claims are about calls, and can't see what a statement does. main.stet names the only
-functions that may write an entry, an absence, a leave, a holiday or a schedule, and what those write
-is only tested.
+the period in that day's schedule, no excuse for that date, and no conflict with the confirmed entries
+that it read. It withdraws an absence, or adds a holiday or an excuse, only once that transaction has
+looked for confirmed work and found none. It also withdraws an absence only after the call that takes
+its date out of the teacher's leaves. These claims are about calls, and can't see what a statement
+does. main.stet names the only functions that may write an entry, an absence, a leave, a holiday, an
+excuse or a schedule, and what those write is only tested.
 
 **Checked at run time by the database,** and tested by statements that go around the routes:
 - A period has one confirmed substitute, and nobody is confirmed for two places at once.
 - A confirmed entry is on a weekday, and each decision names a secretary of the entry's school.
-- An absence or a holiday can't be moved.
+- An absence, a holiday or an excuse can't be moved.
 - A closed payroll's rows can't be changed, deleted or added to.
 - A new payroll ends after the others, and pays for no day after its own last. Just the days that
   were closed already are back pay. Each line's `paid_before_cents` is what earlier payrolls paid
@@ -112,23 +130,24 @@ is only tested.
 
 The database doesn't stop another program from deleting a confirmed entry's absence, or from putting
 a holiday and confirmed work on one day. Rules for those made concurrent writes take 25% to 90% longer.
-Nor does it check that an entry's period and times are those of its day's schedule.
-The order of the rows that runs are found in is checked on every close.
+Nor does it stop one from excusing a confirmed date or confirming an excused one, or check that an
+entry's period and times are those of its day's schedule.
+The order of the rows that runs are found in is checked on every close and every list of runs.
 
 **Only tested:**
 - All of the SQL, which includes matching entries to absences, adding up a teacher's periods, and
-  keeping entries' times in step with schedules. So are copying holidays and earlier pay into the
-  calculation and lines out of it, each substitute's own total, the uncovered and unsupported lists,
-  and that a valid request is accepted. Generated histories, with withdrawals and with corrected
-  rates, schedules and holidays, are compared with a plain model on every request and every field of
-  every report.
+  keeping entries' times in step with schedules. So are copying holidays, excuses and earlier pay into
+  the calculation and lines out of it, each substitute's own total, the uncovered and unsupported
+  lists, the order, counts and exact dates of listed runs, and that a valid request is accepted.
+  Generated histories, with withdrawals and with corrected rates, schedules, holidays and excuses, are
+  compared with a plain model on every request and every field of every report and run.
 - That pay is never taken back for a rejection without the entry being listed, for every mix of
   confirming and rejecting it before three closes.
 - That a leave has every period that's held on its dates, and that a withdrawn one doesn't come back,
   over generated changes to holidays and schedules.
-- Races: a confirmation with another, a close, a holiday, a schedule or a withdrawal; a schedule with
-  a timesheet, a report or a withdrawal; a holiday's removal with another or with a report; and a
-  close with another or with a rejection. Another test crashes the server during a close.
+- Races: a confirmation with another, a close, a holiday, an excuse, a schedule or a withdrawal; a
+  schedule with a timesheet, a report or a withdrawal; a holiday's removal with another or with a
+  report; and a close with another or with a rejection. Another test crashes the server during a close.
 - Who may see and do what, on every route. No reply to a teacher, a secretary or another substitute
   changes with a substitute's pay lines. But the rates are public, so whoever may see someone's
   entries can work out roughly what they earn.
@@ -136,7 +155,8 @@ The order of the rows that runs are found in is checked on every close.
 A close reads the district's whole history. With 5,000 teachers and three years of it (1.2 million
 absent periods), one takes about 13 seconds and under 100 MB. slow/large-district.py measures that.
 With ten years, it takes about 30 seconds. Removing a year's holiday from 250 teachers' leaves, which
-adds 390,000 absent periods, takes about 7 seconds.
+adds 390,000 absent periods, takes about 7 seconds. Listing a substitute's runs takes about 10 ms, and
+0.3 seconds for 5,000 of them with 9,500 excuses.
 
 Until a close ends, Postgres keeps the read locks of each write that overlaps it. At its default
 `max_pred_locks_per_transaction`, a couple of thousand such writes can use up the room for them. Some
