@@ -2,9 +2,9 @@
 
 ## Open questions
 
-1. **Should an excuse join two runs across days when the teacher was back at work?** It does, since
-   it covers all of its dates. So two separate absences of one teacher make one run, if the pay
-   office excuses the school days between them and those are within the limit.
+1. **Should a payroll that's already closed show a corrected name?** It doesn't. An account goes by
+   its new name in reports "from then on", but a closed payroll never changes (rule 6). So it keeps
+   the names that it was closed with, even a misspelt one, and its ids lead to the current ones.
 
 ## Rules that must always hold
 
@@ -14,7 +14,7 @@
    secretary confirmed it.
 4. A long-term run earns the higher rate from its first day, and school holidays never break it.
 5. After each close, I've been paid exactly what I've earned so far, however late my timesheets were.
-6. A closed payroll never changes.
+6. A closed payroll never changes, even when a name in it is corrected.
 7. Only the pay office and I can see my pay, and a secretary decides only for their own school.
 8. When a paid entry is rejected and stays so, the next close lists it.
 9. If a teacher's report was accepted, every period of it that's held is absent, whether the holidays
@@ -24,6 +24,9 @@
 11. Nobody is both excused and confirmed on one date, even when the two requests arrive together.
 12. Adding an excuse never lowers what any date earns.
 13. A close up to today gives the higher rate to exactly the runs that are shown as long-term.
+14. Each name in a report belongs to the person whose id is beside it.
+15. Correcting a name never changes what anyone is paid.
+16. Only the pay office can change a name.
 
 ## Other rules
 
@@ -36,6 +39,8 @@
   holidays aren't counted, and the count starts afresh after each day worked for that teacher.
 - An excuse covers all of its dates at every school, whether or not there's school then. Excuses may
   overlap.
+- An excuse may join two runs across days when the teacher was back at work, since the pay office
+  chooses whether to grant it.
 - An excused day earns nothing, and adds nothing to a run's length. Another substitute may cover it
   without ending the run. Otherwise its periods are uncovered.
 - An excuse is refused with `work_confirmed` if the substitute has a confirmed entry on any of its
@@ -83,7 +88,12 @@
 - An uncovered period is listed once, by the first close that finds it with no confirmed substitute.
 - A close lists a rejected entry unless a payroll has already listed it as `rejected` and it hasn't
   been confirmed since. Any other unpaid entry is listed by every close.
+- A preview or a close has people's current names, even for back pay or an earlier day's periods. A
+  payroll that was closed before reports had names shows those that people had then.
+- Any account may be renamed, whatever its role, even if its token is revoked. It keeps its id, role,
+  school and token, and so its runs. Two people may have the same name.
 - ADMIN_TOKEN can only be revoked by changing the setting.
 - Limits: dates from the year 2000, 366 days in a leave, a holiday or an excuse, absences and excuses
   up to 731 days ahead, periods numbered 0 to 30, daily rates up to $1,000,000, `long_term_days` and
-  `max_excused_days` up to 1,000, and 5,000 pending entries for a substitute.
+  `max_excused_days` up to 1,000, 5,000 pending entries for a substitute, and names of 1 to 200
+  characters.
