@@ -46,6 +46,13 @@ pub type Status = pending | confirmed | rejected
 pub data Leave { teacher: Teacher, days: List<Int>, periods: List<Int> }
 
 pub data Model {
+  names: Map<Int, Text> = Map.of_pairs([
+    (Teacher.tom.id, "oak-teacher"),
+    (Teacher.eve.id, "elm-teacher"),
+    (Teacher.una.id, "una"),
+    (Substitute.ann.id, "ann"),
+    (Substitute.bo.id, "bo"),
+  ]),
   leaves: List<Leave> = [],  // Each loses a day when anything of the teacher's is withdrawn on it.
   absences: List<Slot> = [],
   entries: Map<Claim, Status> = Map(),
@@ -65,6 +72,8 @@ pub fn date(day: Int) -> Text { Date.from_day_number(20_849 + day).text() }
 expect date(1) == "2027-02-01"
 
 // ## What's in force
+
+pub fn Model.name_of(self, id: Int) -> Text { @names.get(id) else panic("everyone has a name") }
 
 fn Model.is_open(self, school: School, day: Int) -> Bool {
   (day - 1) % 7 < 5

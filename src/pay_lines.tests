@@ -216,13 +216,15 @@ fn World.take_step(edit self, step: Step) {
 
 // ## Reports
 
-data Total { substitute_id: Int, cents: Int }
-data Uncovered { teacher_id: Int, school_id: Int, day: Text, period: Int }
+data Total { substitute_id: Int, substitute_name: Text, cents: Int }
+data Uncovered { teacher_id: Int, teacher_name: Text, school_id: Int, day: Text, period: Int }
 
 data Unsupported {
   entry_id: Int,
   substitute_id: Int,
+  substitute_name: Text,
   teacher_id: Int,
+  teacher_name: Text,
   school_id: Int,
   day: Text,
   period: Int,
@@ -243,11 +245,15 @@ fn World.compare(self, sent: Report, expected: model.Report) {
   expect sent.back_pay == expected.lines.filter(line => line.is_back_pay)
   expect sent.total_cents == expected.lines.sum(line => line.cents)
   expect sent.totals
-    == expected.lines
-      .group_by(line => line.substitute_id)
-      .map((substitute_id, lines) => Total { substitute_id, cents: lines.sum(line => line.cents) })
+    == expected.lines.group_by(line => line.substitute_id).map((substitute_id, lines) => Total {
+      substitute_id,
+      substitute_name: @model.name_of(substitute_id),
+      cents: lines.sum(line => line.cents),
+    })
+
   expect sent.uncovered == expected.uncovered.map(slot => Uncovered {
     teacher_id: slot.teacher.id,
+    teacher_name: @model.name_of(slot.teacher.id),
     school_id: slot.teacher.school.id,
     day: date(slot.day),
     period: slot.period,
@@ -256,7 +262,9 @@ fn World.compare(self, sent: Report, expected: model.Report) {
   expect sent.unsupported == expected.unsupported.map(((entry, reason)) => Unsupported {
     entry_id: @entry_id(entry),
     substitute_id: entry.substitute.id,
+    substitute_name: @model.name_of(entry.substitute.id),
     teacher_id: entry.slot.teacher.id,
+    teacher_name: @model.name_of(entry.slot.teacher.id),
     school_id: entry.slot.teacher.school.id,
     day: date(entry.slot.day),
     period: entry.slot.period,

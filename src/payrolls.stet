@@ -7,9 +7,11 @@ import time { Date }
 import server/db { Page, Tx }
 import server/http { Created }
 import server/row
+import server/row_ids
 import server/verbs { Verbs }
 import ./access { PayOffice, User }
 import ./inputs { Day, DayFilter, Paging }
+import ./names { NamedUncovered, NamedUnsupported, Names }
 import ./pay_lines { PayLine }
 import ./unmatched { Uncovered, Unsupported }
 
@@ -27,15 +29,21 @@ pub fn add_routes(edit router: http.Router<Text>) {
 
 data Payroll is Json, Row { id: Int, last_day: Date, closed_at: Moment, closed_by: Int }
 
-data Total is Json { substitute_id: Int, cents: Int }
+data Total is Json { substitute_id: Int, substitute_name: Text, cents: Int }
+Total is row_ids.Searchable { skip substitute_name }
 
-fn totals_of(lines: [PayLine]) -> List<Total> {
+fn totals_of(lines: [PayLine], people: Names) -> List<Total> {
   claim result.sum(total => total.cents) == lines.sum(line => line.cents)
 
   by_substitute = lines.chunks_by(line => line.substitute_id)
   proof sum_by_pieces(lines, by_substitute, line => line.cents)
   by_substitute.map(theirs => {
-    Total { substitute_id: theirs[0].substitute_id, cents: theirs.sum(line => line.cents) }
+    substitute_id = theirs[0].substitute_id
+    Total {
+      substitute_id,
+      substitute_name: names.name_of(people, substitute_id),
+      cents: theirs.sum(line => line.cents),
+    }
   })
 }
 
@@ -44,15 +52,16 @@ data Report is Json {
   totals: List<Total>,
   pay_lines: List<PayLine>,
   back_pay: List<PayLine>,
-  uncovered: List<Uncovered>,
-  unsupported: List<Unsupported>,
+  uncovered: List<NamedUncovered>,
+  unsupported: List<NamedUnsupported>,
 }
 
 // The lines are in order of substitute.
 fn Report.new(
   lines: [PayLine],
-  take uncovered: List<Uncovered>,
-  take unsupported: List<Unsupported>,
+  uncovered: [Uncovered],
+  unsupported: [Unsupported],
+  people: Names,
 ) -> Report {
   // A close saves the two lists, so they have to hold every line.
   claim is_permutation(result.pay_lines + result.back_pay, lines)
@@ -64,11 +73,11 @@ fn Report.new(
 
   Report {
     total_cents: lines.sum(line => line.cents),
-    totals: totals_of(lines),
+    totals: totals_of(lines, people),
     pay_lines: lines.filter(line => not line.is_back_pay),
     back_pay: lines.filter(line => line.is_back_pay),
-    uncovered,
-    unsupported,
+    uncovered: uncovered.map(each => NamedUncovered(each, people)),
+    unsupported: unsupported.map(each => NamedUnsupported(each, people)),
   }
 }
 
@@ -93,6 +102,7 @@ fn draft(office: PayOffice, edit tx: Tx, last_day: Date) -> Report {
     pay_lines.due(office, edit tx, closed_through, last_day),
     unmatched.uncovered(office, edit tx, last_day),
     unmatched.unsupported(office, edit tx, last_day),
+    names.current(office, edit tx),
   )
 }
 
@@ -111,9 +121,11 @@ fn close(office: PayOffice, edit tx: Tx, closing: Closing) -> Created<Closed> {
     """))
 
   lines = report.pay_lines + report.back_pay
+  uncovered = report.uncovered.map(each => each.listed.value)
+  unsupported = report.unsupported.map(each => each.listed.value)
   _ = tx.insert_all(access.pay_lines_for_office(office), payroll.holding(lines))
-  _ = tx.insert_all(access.uncovered_periods(office), payroll.holding(report.uncovered))
-  _ = tx.insert_all(access.unsupported_periods(office), payroll.holding(report.unsupported))
+  _ = tx.insert_all(access.uncovered_periods(office), payroll.holding(uncovered))
+  _ = tx.insert_all(access.unsupported_periods(office), payroll.holding(unsupported))
   Created(Closed { payroll, report })
 }
 
@@ -131,7 +143,7 @@ fn show_payroll(office: PayOffice, edit tx: Tx, id: Int) -> Closed {
     select * from {access.unsupported_periods(office)} where payroll_id = {id}
     order by day, teacher_id, substitute_id, period
     """)
-  Closed { payroll, report: Report(lines, uncovered, unsupported) }
+  Closed { payroll, report: Report(lines, uncovered, unsupported, names.current(office, edit tx)) }
 }
 
 fn list_payrolls(office: PayOffice, paging: Paging) -> Page<Payroll> {

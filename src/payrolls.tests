@@ -101,8 +101,8 @@ test "a preview shows what the close will, and saves nothing" {
     _ = oak.teacher.report("2027-02-04", [1])
     shown = office().get("/payrolls/preview?last_day=2027-02-05")
     expect json.decode<List<Total>>(shown.json_at("totals")) == [
-      Total { substitute_id: ann.id, cents: 200_00 },
-      Total { substitute_id: bo.id, cents: 100_00 },
+      Total { substitute_id: ann.id, substitute_name: "ann", cents: 200_00 },
+      Total { substitute_id: bo.id, substitute_name: "bo", cents: 100_00 },
     ]
     expect office().get("/payrolls").int_at("items.size") == 1
     expect close_payroll("2027-02-05").json_at("report") == shown.body
