@@ -339,3 +339,10 @@ UnsupportedPeriods is tables.Shared { name = "unsupported_period" }
 pub fn unsupported_periods(_: PayOffice) -> sql.Writable<UnsupportedPeriods, sql.Everyone> {
   UnsupportedPeriods.rows()
 }
+
+pub type PayrollNames {}
+PayrollNames is tables.Shared { name = "payroll_name" }
+
+pub fn payroll_names(_: PayOffice) -> sql.Writable<PayrollNames, sql.Everyone> {
+  PayrollNames.rows()
+}

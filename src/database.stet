@@ -314,5 +314,49 @@ pub Migrations is db.Schema {
         """,
     ).block_rollback(),
     db_rules.on_update("excuse_is_final", "excuse", "false"),
+    // A name can be corrected, so a payroll has a copy of each one that it shows. An older build
+    // would close a payroll without them.
+    db.step(
+      "create_payroll_name",
+      """
+        create table payroll_name (
+          payroll_id bigint not null,
+          account_id bigint not null references account,
+          name text not null,
+          added_in xid8 not null default pg_current_xact_id(),
+          foreign key (payroll_id, added_in) references payroll (id, closed_in),
+          primary key (payroll_id, account_id))
+        """,
+    ).block_rollback(),
+    db_rules.on_update("payroll_name_is_final", "payroll_name", "false"),
+    db_rules.on_delete("payroll_name_is_kept", "payroll_name", "false"),
+    db_rules.on_insert(
+      "payroll_has_its_names",
+      "payroll",
+      """
+        not exists (
+          select substitute_id from pay_line where payroll_id = new.id
+          union select teacher_id from uncovered_period where payroll_id = new.id
+          union select substitute_id from unsupported_period where payroll_id = new.id
+          union select teacher_id from unsupported_period where payroll_id = new.id
+          except select account_id from payroll_name where payroll_id = new.id)
+        """,
+    ),
+    // No name has changed yet, so these are the ones that the payrolls were closed with. This comes
+    // after the rule, so that an older build can't add a payroll that it misses.
+    db.step(
+      "name_older_payrolls",
+      """
+        insert into payroll_name (payroll_id, account_id, name, added_in)
+        select payroll.id, account.id, account.name, payroll.closed_in
+        from (
+          select payroll_id, substitute_id as account_id from pay_line
+          union select payroll_id, teacher_id from uncovered_period
+          union select payroll_id, substitute_id from unsupported_period
+          union select payroll_id, teacher_id from unsupported_period) shown
+          join payroll on payroll.id = shown.payroll_id
+          join account on account.id = shown.account_id
+        """,
+    ),
   ]
 }

@@ -30,6 +30,10 @@ fn breaks(rule: Str, statements: [Statement]) -> Bool {
 
 // ## Payrolls
 
+fn name_in_last_payroll(account_id: Int) -> Statement {
+  "insert into payroll_name select max(id), {account_id}, 'someone' from payroll"
+}
+
 // A payroll of one line. Its days are in February 2027.
 data Forged {
   last_day: Int,
@@ -48,6 +52,7 @@ fn Forged.statements(self) -> List<Statement> {
         {@paid_before_cents}, {150_00 - @paid_before_cents}
       from payroll
       """,
+    name_in_last_payroll(@substitute_id),
   ]
 }
 
@@ -103,6 +108,41 @@ test "a payroll follows the last one, and its back pay is for just the days that
     }
 
     expect refusal_of(right.statements()) == none
+  })
+}
+
+test "a payroll has a name for everyone in it" {
+  with_rates(() => {
+    (tom, ann) = (add_oak().teacher.id, add_person("ann", :substitute).id)
+    listings: List<(Statement, List<Int>)> = [
+      (
+        "insert into pay_line select max(id), {ann}, '2027-02-01', false, 60, 1, 0, 1, 0, 1 from payroll",
+        [ann],
+      ),
+      (
+        "insert into uncovered_period select max(id), {tom}, 1, '2027-02-01', 1 from payroll",
+        [tom],
+      ),
+      (
+        """
+          insert into unsupported_period
+          select max(id), 1, {ann}, {tom}, 1, '2027-02-01', 1, 'rejected' from payroll
+          """,
+        [ann, tom],
+      ),
+    ]
+    for at, (listing, people) in listings {
+      unnamed: List<Statement> = [
+        "insert into payroll (last_day, closed_by) values (date '2027-02-05' + {at}::int, 1)",
+        listing,
+      ]
+      for missing in people {
+        others = people.filter(id => id != missing).map(name_in_last_payroll)
+        expect breaks("payroll_has_its_names", unnamed + others)
+      }
+
+      expect refusal_of(unnamed + people.map(name_in_last_payroll)) == none
+    }
   })
 }
 

@@ -1,4 +1,4 @@
-// The names that a report shows beside its ids.
+// The names that a report shows beside its ids. A closed payroll has its own copy of them.
 import format { Flat }
 import json { Json }
 import sql { Row }
@@ -16,6 +16,20 @@ pub fn current(office: PayOffice, edit tx: Tx) -> Names {
   rows =
     tx.all<AccountName>("select id as account_id, name from {access.accounts_for_office(office)}")
   Map.of(rows, each => (each.account_id, each.name))
+}
+
+pub fn of_payroll(office: PayOffice, edit tx: Tx, payroll_id: Int) -> Names {
+  rows = tx.all<AccountName>(
+    "select account_id, name from {access.payroll_names(office)} where payroll_id = {payroll_id}"
+  )
+  Map.of(rows, each => (each.account_id, each.name))
+}
+
+data PayrollName is Row { payroll_id: Int, account_id: Int, name: Text }
+
+pub fn save(office: PayOffice, edit tx: Tx, payroll_id: Int, names: Names) {
+  rows = names.map((account_id, name) => PayrollName { payroll_id, account_id, name })
+  _ = tx.insert_all(access.payroll_names(office), rows)
 }
 
 pub fn name_of(names: Names, account_id: Int) -> Text {

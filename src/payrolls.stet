@@ -81,6 +81,18 @@ fn Report.new(
   }
 }
 
+fn Report.shown_names(self) -> Names {
+  var shown = Names()
+  for total in @totals { shown[total.substitute_id] = total.substitute_name }
+  for each in @uncovered { shown[each.listed.value.teacher_id] = each.teacher_name }
+  for each in @unsupported {
+    shown[each.listed.value.substitute_id] = each.substitute_name
+    shown[each.listed.value.teacher_id] = each.teacher_name
+  }
+
+  shown
+}
+
 data Closed is Json { payroll: Payroll, report: Report }
 data Closing is Json { last_day: Day }
 data InPayroll<T> { payroll_id: Int, item: T }
@@ -126,6 +138,7 @@ fn close(office: PayOffice, edit tx: Tx, closing: Closing) -> Created<Closed> {
   _ = tx.insert_all(access.pay_lines_for_office(office), payroll.holding(lines))
   _ = tx.insert_all(access.uncovered_periods(office), payroll.holding(uncovered))
   _ = tx.insert_all(access.unsupported_periods(office), payroll.holding(unsupported))
+  names.save(office, edit tx, payroll.id, report.shown_names())
   Created(Closed { payroll, report })
 }
 
@@ -143,7 +156,8 @@ fn show_payroll(office: PayOffice, edit tx: Tx, id: Int) -> Closed {
     select * from {access.unsupported_periods(office)} where payroll_id = {id}
     order by day, teacher_id, substitute_id, period
     """)
-  Closed { payroll, report: Report(lines, uncovered, unsupported, names.current(office, edit tx)) }
+  people = names.of_payroll(office, edit tx, id)
+  Closed { payroll, report: Report(lines, uncovered, unsupported, people) }
 }
 
 fn list_payrolls(office: PayOffice, paging: Paging) -> Page<Payroll> {

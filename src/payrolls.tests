@@ -141,6 +141,7 @@ test "the database itself refuses any change to a closed payroll" {
       "insert into pay_line values (2, 1, '2027-02-02', false, 60, 1, 0, 1, 0, 1)",
       "insert into uncovered_period values (2, 1, 1, '2027-02-02', 1)",
       "insert into unsupported_period values (2, 99, 1, 1, 1, '2027-02-02', 1, 'rejected')",
+      "insert into payroll_name values (2, 1, 'admin')",
     ]
     changes: List<sql.Statement> = [
       "update payroll set last_day = last_day - 1",
@@ -151,6 +152,8 @@ test "the database itself refuses any change to a closed payroll" {
       "delete from uncovered_period",
       "update unsupported_period set period = 6",
       "delete from unsupported_period",
+      "update payroll_name set name = 'eve'",
+      "delete from payroll_name",
     ]
     with db.Pool = db.new_pool(), db.Db = test_db.of_scene() {
       for addition in additions {

@@ -78,3 +78,28 @@ test "rates from before the upgrade allow five excused days" {
     expect office().get("/rates").int_at("items.0.rates.max_excused_days") == 5
   })
 }
+
+// Each of four people is in this payroll for a different reason.
+const old_payroll: [Sql] = [
+  "insert into school (name) values ('ash')",
+  """
+    insert into account (name, role, school_id) values
+      ('tom', 'teacher', 1), ('una', 'teacher', 1), ('ann', 'substitute', null), ('bo', 'substitute', null)
+    """,
+  """
+    with closed as (insert into payroll (last_day, closed_by) values ('2026-10-09', 1)),
+      paid as (insert into pay_line values (1, 4, '2026-10-05', false, 120, 1, 0, 5000, 0, 5000)),
+      uncovered as (insert into uncovered_period values (1, 2, 1, '2026-10-06', 1))
+    insert into unsupported_period values (1, 1, 5, 3, 1, '2026-10-07', 1, 'no_absence')
+    """,
+]
+
+test "a payroll from before the upgrade has the names that it was closed with" {
+  test_db.run(main.main, database.Migrations.steps[..38], inserts: old_payroll, () => {
+    closed = office().get("/payrolls/1")
+    expect closed.text_at("report.totals.0.substitute_name") == "ann"
+    expect closed.text_at("report.uncovered.0.teacher_name") == "tom"
+    expect closed.text_at("report.unsupported.0.substitute_name") == "bo"
+    expect closed.text_at("report.unsupported.0.teacher_name") == "una"
+  })
+}
