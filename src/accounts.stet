@@ -1,4 +1,4 @@
-// The pay office adds accounts, and hands out their tokens.
+// The pay office adds accounts, corrects their names, and hands out their tokens.
 import error
 import json { Json }
 import sql { Row }
@@ -15,6 +15,7 @@ import ./schools
 pub fn add_routes(edit router: http.Router<Text>) {
   router.change("POST /accounts", add_account)
   router.read("GET /accounts", list_accounts)
+  router.change("PUT /accounts/:id/name", correct_name)
 
   // A token is never stored, so a retry can't be sent the same one. It gets a new one.
   router.change("POST /accounts/:id/token", replace_token, key: :ignored)
@@ -43,6 +44,15 @@ fn list_accounts(user: User, filter: Filter, paging: Paging) -> Page<Account> {
   if filter.role is some(role) { rows = rows.where("role = {role}") }
   if filter.school_id is some(school_id) { rows = rows.where("school_id = {school_id}") }
   db.page<Account>(rows, "id", paging.page())
+}
+
+data NewName is Json { name: Name }
+
+fn correct_name(office: PayOffice, edit tx: Tx, id: Int, new: NewName) -> Account {
+  error.found(tx.execute_one<Account>("""
+    update {access.accounts_for_office(office)} set name = {new.name} where id = {id}
+    returning id, name, role, school_id
+    """))
 }
 
 // The account's last token stops working.

@@ -41,6 +41,10 @@ pub fn add_person(name: Str, role: Role, school_id: Int? = none) -> Person {
   Person { id, client: with_token(name, token) }
 }
 
+pub fn rename(id: Int, name: Str) -> Reply {
+  office().put("/accounts/{id}/name", json.object().put("name", name).finish())
+}
+
 pub fn declare_holiday(first_day: Str, last_day: Str, school_id: Int? = none) -> Reply {
   body = json.object().put("first_day", first_day).put("last_day", last_day)
   office().post("/holidays", body.put("school_id", school_id).finish())

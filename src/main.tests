@@ -20,6 +20,7 @@ fn set_up_school(name: Str) -> Customer {
   ids = claim_periods(substitute, campus.teacher, "2027-02-01", [1, 2, 3])
   _ = campus.secretary.confirm(ids[2..])
   _ = campus.secretary.reject(ids[1..2])
+  _ = district.rename(substitute.id, "{name}-substitute, renamed")
   _ = district.excuse(substitute, "2027-02-02", "2027-02-03")
   _ = substitute.client.get("/accounts/{substitute.id}/runs")
   _ = close_payroll("2027-02-{(10 + campus.id).zero_pad(2)}")
@@ -35,7 +36,7 @@ fn set_up_school(name: Str) -> Customer {
     staff_only: [
       "POST /schools",
       "PUT /schools/*",
-      "POST DELETE /accounts/*",
+      "POST PUT DELETE /accounts/*",
       "POST DELETE /holidays/*",
       "POST DELETE /excuses/*",
       "PUT DELETE /rates/*",
@@ -52,6 +53,12 @@ fn set_up_school(name: Str) -> Customer {
       (
         [campus.teacher.client, substitute.client],
         "select * from entry where status <> 'pending' order by id",
+      ),
+
+      // Only the pay office can change a name.
+      (
+        [campus.secretary.client, campus.teacher.client, substitute.client],
+        "select id, name from account order by id",
       ),
     ],
   }

@@ -96,6 +96,8 @@ const old_payroll: [Sql] = [
 
 test "a payroll from before the upgrade has the names that it was closed with" {
   test_db.run(main.main, database.Migrations.steps[..38], inserts: old_payroll, () => {
+    for id in 2..=5 { expect district.rename(id, "someone else").status() == 200 }
+
     closed = office().get("/payrolls/1")
     expect closed.text_at("report.totals.0.substitute_name") == "ann"
     expect closed.text_at("report.uncovered.0.teacher_name") == "tom"
