@@ -40,6 +40,13 @@ fn picked<T: Copy>(items: [T], pick: Pick) -> T? {
   if items.is_empty() { none } else { items[items.size - 1 - pick % items.size] }
 }
 
+// The first two are already someone's, so people often share a name.
+table Alias | text: Str {
+  teacher   | "una"
+  namesake  | "ann"
+  married   | "Ann O'Lée"
+}
+
 type Step =
   | work(Job)  // Reports it, hands it in and confirms it.
   | report(Job)
@@ -56,6 +63,7 @@ type Step =
   | remove_rates(Pick)
   | add_excuse(Substitute, Day, Days)
   | remove_excuse(Pick)
+  | rename(Pick, Alias)
   | close(Days)  // This many days after the last close.
 
 type Steps = List<Step> where it.size <= 40
@@ -209,6 +217,11 @@ fn World.take_step(edit self, step: Step) {
       at = pick % @excuse_ids.size
       expect district.remove_excuse(@excuse_ids.remove(at)).status() == 204
       @model.excuses.remove(at)
+    }
+    :rename(pick, alias) => {
+      id = picked(@model.names.keys(), pick) else return
+      expect district.rename(id, alias.text).status() == 200
+      @model.names[id] = alias.text
     }
     :close(days) => @close(days)
   }
@@ -435,6 +448,15 @@ test "each kind of correction to a closed day is settled by the next payroll" {
     :withdraw_entry(1),
   ] {
     steps.extend([correction, :close(1)])
+  }
+
+  play(steps)
+}
+
+test "renaming anyone between closes changes no pay, and no closed payroll" {
+  var steps = opening + ending + [:hand_in(job(:bo, :eve, 9, :first))]
+  for pick in 0..5 {
+    steps.extend([:rename(pick, Alias.all[pick % 3]), :close(1)])
   }
 
   play(steps)

@@ -6,7 +6,7 @@ import server/scenarios { Reply }
 import server/test_db
 import ./district {
   add_ash, add_elm, add_oak, add_person, ash_times, claim_periods, close_payroll, declare_holiday,
-  excuse, hand_in, put_schedule, remove_holiday, with_rates, with_server, work,
+  excuse, hand_in, office, put_schedule, remove_holiday, rename, with_rates, with_server, work,
 }
 
 with scenarios
@@ -178,5 +178,22 @@ test "a second rejection races a close, and is listed by the one that takes its 
     expect taken_back.size == 1
     expect test_db.rows("select payroll_id from unsupported_period where payroll_id > 1")
       == taken_back
+  })
+}
+
+test "a corrected name races a close, which keeps the one name that it replied with" {
+  set_time_limit(5m)
+  with_rates(() => {
+    (ash, ann) = (add_ash(), add_person("ann", :substitute))
+    _ = work(ann, ash, friday, [1])
+    _ = claim_periods(ann, ash.teacher, friday, [2])
+    (renamed, closed) =
+      simulate(only: [], () => tasks.all(() => rename(ann.id, "anne"), () => close_payroll(friday)))
+    expect (renamed.status(), closed.status()) == (200, 201)
+    expect closed.int_at("report.total_cents") == 50_00
+
+    name = closed.text_at("report.totals.0.substitute_name")
+    expect name is "ann" | "anne" and closed.text_at("report.unsupported.0.substitute_name") == name
+    expect office().get("/payrolls/{closed.int_at("payroll.id")}").body == closed.body
   })
 }
