@@ -79,6 +79,14 @@ def keep_working(n, stop, statuses):
             statuses[call(secretary, "POST", "/entries/" + decision, {"entry_ids": ids})[0]] += 1
 
 
+def keep_renaming(stop, statuses):
+    """Each close has to finish, though the people in its report are renamed as it runs."""
+    for id in range(5002, 6002):
+        statuses[call(OFFICE, "PUT", f"/accounts/{id}/name", {"name": f"substitute {id}"})[0]] += 1
+        if stop.wait(0.1):
+            return
+
+
 def grow_leaves():
     """Gives every leave of 2025 its periods, and then one school another period in every year."""
     holiday = call(OFFICE, "POST", "/holidays", {"first_day": "2025-01-07", "last_day": "2026-01-07"})[1]
@@ -90,6 +98,15 @@ def grow_leaves():
         began = time.time()
         assert call(OFFICE, *request)[0] == 204
         print(f"{request[0]} {request[1]}: {time.time() - began:.2f} s", flush=True)
+
+
+def name_the_most_periods():
+    """All that those leaves gained is uncovered, and everyone has a name of 200 characters."""
+    run_sql("update account set name = rpad(id::text, 200, 'x')")
+    closed = timed("POST", "/payrolls", {"last_day": "2026-01-31"})
+    assert all(each["teacher_name"] == str(each["teacher_id"]).ljust(200, "x")
+               for each in closed["report"]["uncovered"])
+    assert timed("GET", f"/payrolls/{closed['payroll']['id']}") == closed
 
 
 def show_the_most_runs():
@@ -108,6 +125,10 @@ def show_the_most_runs():
     timed("GET", "/payrolls/preview?last_day=2025-01-16")
 
 
+def print_peak_memory():
+    print(*(line.strip() for line in open(f"/proc/{server.pid}/status") if line.startswith("VmHWM")))
+
+
 def run():
     run_sql(HISTORY)
     first = timed("POST", "/payrolls", {"last_day": "2024-12-13"})
@@ -117,8 +138,9 @@ def run():
                  "/excuses", "/accounts/5002/runs"):
         timed("GET", path)
 
-    stop, statuses = threading.Event(), collections.Counter()
+    stop, statuses, renames = threading.Event(), collections.Counter(), collections.Counter()
     staff = [threading.Thread(target=keep_working, args=(n, stop, statuses)) for n in range(4)]
+    staff.append(threading.Thread(target=keep_renaming, args=(stop, renames)))
     for each in staff:
         each.start()
     try:
@@ -129,10 +151,13 @@ def run():
         stop.set()
         for each in staff:
             each.join()
-    print("the secretaries' replies meanwhile:", dict(statuses))
-    assert set(statuses) == {204}
+    print("the secretaries' replies meanwhile:", dict(statuses), "and the renames':", dict(renames))
+    assert set(statuses) == {204} and set(renames) == {200}
     show_the_most_runs()
     grow_leaves()
+    print_peak_memory()
+    name_the_most_periods()
+    print_peak_memory()
 
 
 with open(os.path.join(os.environ.get("DATA", "."), "server.log"), "w") as log:
@@ -146,7 +171,6 @@ with open(os.path.join(os.environ.get("DATA", "."), "server.log"), "w") as log:
             except OSError:
                 time.sleep(0.1)
         run()
-        print(*(line for line in open(f"/proc/{server.pid}/status") if line.startswith("VmHWM")))
     finally:
         server.terminate()
         server.wait()

@@ -95,8 +95,14 @@ def run():
     rotated = [{**bell, "period": 30 - bell["period"]} for bell in bells]
     ok(OFFICE, "PUT", f"/schools/{school}/schedules/2020-01-01", {"periods": rotated})
     ok(OFFICE, "DELETE", f"/holidays/{holiday['id']}")
-    third = ok(OFFICE, "POST", "/payrolls", {"last_day": "2025-02-28"})["report"]
-    assert len(third["uncovered"]) == 262 * 31
+
+    # Each of those periods is listed with the longest name, which the first payroll doesn't take.
+    longest = "\U00020bb7" * 200
+    assert ok(OFFICE, "PUT", f"/accounts/{teacher_id}/name", {"name": longest})["name"] == longest
+    third = ok(OFFICE, "POST", "/payrolls", {"last_day": "2025-02-28"})
+    assert [each["teacher_name"] for each in third["report"]["uncovered"]] == [longest] * 262 * 31
+    for closed in (first, third):
+        assert ok(OFFICE, "GET", f"/payrolls/{closed['payroll']['id']}") == closed
 
     # The longest excuses carry a run across 1,000 school days, which are 200 weeks, and no further.
     on = lambda days: str(date(2010, 1, 4) + timedelta(days))
