@@ -71,6 +71,32 @@ fn Report.new(
   claim result.total_cents
     == result.pay_lines.sum(line => line.cents) + result.back_pay.sum(line => line.cents)
 
+  // What's paid goes by the lines alone, whatever people are called, and even if they share a name.
+  claim result.pay_lines == lines.filter(line => not line.is_back_pay)
+  claim result.back_pay == lines.filter(line => line.is_back_pay)
+  claim result.totals.map(total => (total.substitute_id, total.cents))
+    == lines
+      .chunks_by(line => line.substitute_id)
+      .map(theirs => (theirs[0].substitute_id, theirs.sum(line => line.cents)))
+
+  // Each name belongs to the person whose id is beside it.
+  claim every total in result.totals {
+    people.get(total.substitute_id) == some(total.substitute_name)
+  }
+
+  claim every each in result.uncovered {
+    people.get(each.listed.value.teacher_id) == some(each.teacher_name)
+  }
+
+  claim every each in result.unsupported {
+    people.get(each.listed.value.substitute_id) == some(each.substitute_name)
+      and people.get(each.listed.value.teacher_id) == some(each.teacher_name)
+  }
+
+  // Naming the periods loses none, and keeps their order.
+  claim result.uncovered.map(each => each.listed.value) == uncovered
+  claim result.unsupported.map(each => each.listed.value) == unsupported
+
   Report {
     total_cents: lines.sum(line => line.cents),
     totals: totals_of(lines, people),
