@@ -51,6 +51,9 @@ them. If it may have been paid since a payroll listed it as rejected, the next c
 A build from before excuses would confirm an excused date, and take back the pay that an excuse
 brought. So stop it before you add one. It won't start after the `create_excuse` migration.
 
+Payrolls that were closed before reports had names gain them in the `name_older_payrolls` migration,
+and keep those. A build from before then can't close a payroll once it has run, and won't start again.
+
 ## Routes
 
 | Route | Who | What |
@@ -60,6 +63,7 @@ brought. So stop it before you add one. It won't start after the `create_excuse`
 | `POST /holidays`, `DELETE /holidays/:id` | pay office | `first_day`, `last_day`, and `school_id` unless it's the whole district's |
 | `PUT`, `DELETE /rates/:first_day` | pay office | The rates and thresholds, from that day until the next ones. `max_excused_days` is 5 if it's left out |
 | `POST /accounts` | pay office | `name`, `role`, and `school_id` for a `teacher` or `secretary`. The other roles are `substitute` and `pay_office` |
+| `PUT /accounts/:id/name` | pay office | `name`. Replies with the account |
 | `POST`, `DELETE /accounts/:id/token` | pay office | Replaces or revokes the account's bearer token |
 | `GET /schools`, `/schools/:id/schedules/:day`, `/holidays`, `/rates` | everyone | |
 | `GET /accounts?role=&school_id=` | everyone | Yourself and the teachers. Secretaries also see substitutes, and the pay office everyone |
@@ -81,6 +85,9 @@ entries and pay lines also take `first_day` and `last_day`. A write may have an 
 A report has `totals` by substitute, `pay_lines` for its own days, `back_pay` for earlier ones, and the
 `uncovered` and `unsupported` periods. An unsupported period's `reason` is `unconfirmed`,
 `no_absence`, `excused`, `period_taken`, `two_places`, `no_school` or `rejected`.
+
+Each total has a `substitute_name`, each uncovered period a `teacher_name`, and each unsupported period
+both. A preview or a close has the current names, and a closed payroll keeps those it was closed with.
 
 Runs come in order of `first_day` and then `teacher_id`. Each has:
 - `teacher_id` and `school_id`.
@@ -110,6 +117,8 @@ Runs come in order of `first_day` and then `teacher_id`. Each has:
   a date with none is paid nothing. More minutes, or more of them long-term, never have a lower price.
 - A report has each line once, in `pay_lines` or `back_pay`. They add up to `total_cents`, and so do
   its `totals`.
+- Each name in a report is the one that was loaded for the id beside it.
+- Given the same lines, a report has the same amounts for the same ids, whatever the names are.
 
 **Proved of every route:** it confirms an entry only once the same transaction has found a school day,
 the period in that day's schedule, no excuse for that date, and no conflict with the confirmed entries
@@ -119,11 +128,13 @@ its date out of the teacher's leaves. These claims are about calls, and can't se
 does. main.stet names the only functions that may write an entry, an absence, a leave, a holiday, an
 excuse or a schedule, and what those write is only tested.
 
+**Checked by the compiler:** a statement can only change an account if its caller is the pay office.
+
 **Checked at run time by the database,** and tested by statements that go around the routes:
 - A period has one confirmed substitute, and nobody is confirmed for two places at once.
 - A confirmed entry is on a weekday, and each decision names a secretary of the entry's school.
 - An absence, a holiday or an excuse can't be moved.
-- A closed payroll's rows can't be changed, deleted or added to.
+- A closed payroll's rows can't be changed, deleted or added to. They include a name for everyone in it.
 - A new payroll ends after the others, and pays for no day after its own last. Just the days that
   were closed already are back pay. Each line's `paid_before_cents` is what earlier payrolls paid
   that substitute for that date, and its `cents` make that up to `earned_cents`.
@@ -139,25 +150,29 @@ The order of the rows that runs are found in is checked on every close and every
   keeping entries' times in step with schedules. So are copying holidays, excuses and earlier pay into
   the calculation and lines out of it, each substitute's own total, the uncovered and unsupported
   lists, the order, counts and exact dates of listed runs, and that a valid request is accepted.
-  Generated histories, with withdrawals and with corrected rates, schedules, holidays and excuses, are
-  compared with a plain model on every request and every field of every report and run.
+  Generated histories, with withdrawals and with corrected rates, schedules, holidays, excuses and names,
+  are compared with a plain model on every request and every field of every report and run.
+- That the right names are loaded and saved with a payroll, and that a rename changes only that
+  account's name, and so none of the rows that pay is worked out from.
 - That pay is never taken back for a rejection without the entry being listed, for every mix of
   confirming and rejecting it before three closes.
 - That a leave has every period that's held on its dates, and that a withdrawn one doesn't come back,
   over generated changes to holidays and schedules.
 - Races: a confirmation with another, a close, a holiday, an excuse, a schedule or a withdrawal; a
   schedule with a timesheet, a report or a withdrawal; a holiday's removal with another or with a
-  report; and a close with another or with a rejection. Another test crashes the server during a close.
+  report; and a close with another, a rejection or a rename. Another test crashes the server during a
+  close.
 - Who may see and do what, on every route. No reply to a teacher, a secretary or another substitute
   changes with a substitute's pay lines. But the rates are public, so whoever may see someone's
   entries can work out roughly what they earn.
 
 A close reads the district's whole history. With 5,000 teachers and three years of it (1.2 million
-absent periods), one takes about 13 seconds and under 100 MB. slow/large-district.py measures that.
-With ten years, it takes about 30 seconds. Removing a year's holiday from 250 teachers' leaves, which
+absent periods), one takes 13 to 30 seconds and about 100 MB. slow/large-district.py measures that.
+With ten years, it takes 30 seconds or more. Removing a year's holiday from 250 teachers' leaves, which
 adds 390,000 absent periods, takes about 7 seconds. Listing a substitute's runs takes about 10 ms, and
-0.3 seconds for 5,000 of them with 9,500 excuses.
+0.3 seconds for 5,000 of them with 9,500 excuses. A report of 400,000 periods takes about 300 MB if
+each has a name of 200 ASCII characters, and 1.1 GB if those take four bytes each.
 
 Until a close ends, Postgres keeps the read locks of each write that overlaps it. At its default
-`max_pred_locks_per_transaction`, a couple of thousand such writes can use up the room for them. Some
-then get a 503, change nothing, and can be sent again.
+`max_pred_locks_per_transaction`, a thousand or two such writes can use up the room for them. Some
+then get a 503, as the close itself may. They change nothing, and can be sent again.
