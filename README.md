@@ -128,7 +128,8 @@ its date out of the teacher's leaves. These claims are about calls, and can't se
 does. main.stet names the only functions that may write an entry, an absence, a leave, a holiday, an
 excuse or a schedule, and what those write is only tested.
 
-**Checked by the compiler:** a statement can only change an account if its caller is the pay office.
+**Checked by the compiler:** outside access.stet, a statement can only change an account with the pay
+office as its caller. That nothing in access.stet changes one is only tested.
 
 **Checked at run time by the database,** and tested by statements that go around the routes:
 - A period has one confirmed substitute, and nobody is confirmed for two places at once.
