@@ -176,4 +176,5 @@ each has a name of 200 ASCII characters, and 1.1 GB if those take four bytes eac
 
 Until a close ends, Postgres keeps the read locks of each write that overlaps it. At its default
 `max_pred_locks_per_transaction`, a thousand or two such writes can use up the room for them. Some
-then get a 503, as the close itself may. They change nothing, and can be sent again.
+then get a 503, as the close itself may. They change nothing, and can be sent again. On a slow machine,
+that can fail slow/large-district.py, whose secretaries never stop writing.
