@@ -99,37 +99,45 @@ Runs come in order of `first_day` and then `teacher_id`. Each has:
 
 ## How sure it is
 
-**Proved,** for the rows that the calculation is given:
+No proof can see what a SQL statement does. So these rules are proved of the data that the code is
+given, and loading and saving that data is only tested. "Work" means periods that were reported,
+claimed and confirmed.
+
+**Proved of the calculation:**
 - The check before a confirmation finds a conflict exactly when the period already has a substitute,
   or this one is confirmed for any of the same minutes.
 - School days are exactly the weekdays that aren't a holiday of that school or of the district.
-- A day is long-term exactly when its run has enough days worked, and then so is each day of that run.
-  Nobody has the higher rate without an unbroken run.
-- A run is broken exactly by a missed school day that has no excuse, or is over its own date's limit.
+- A run is broken exactly when a school day has no work for its teacher, unless that day is excused and
+  within its `max_excused_days`.
+- Every day of a run is long-term once the run reaches the `long_term_days` in force on one of its days
+  worked. No other day is.
 - Adding an excuse never lowers what any date earns.
-- Each day worked is in a listed run, which is shown as long-term exactly if a close of the same rows
-  gives its days the higher rate.
-- Each day is priced at the latest rates that had started by then, for the teacher, the school and
-  the minutes in its row.
-- A close's lines, added to what was paid before, come to exactly the price of each date's minutes
-  and long-term minutes at all schools together. That holds for half, full and mixed days.
+- A substitute's list of runs covers every day that they worked. A run is shown as long-term exactly if
+  a close of the same work would give it the higher rate.
+- Each day is priced at the rates in force on that day.
+- A close's lines, added to what was paid before, come to exactly what each date earns at all schools
+  together. That holds for half days, full days, and days that are only partly long-term.
 - So a date with work ends up paid at least half an ordinary day and at most one long-term day, and
-  a date with none is paid nothing. More minutes, or more of them long-term, never have a lower price.
+  a date with none is paid nothing. A date never earns less for more minutes, or more long-term ones.
 - A report has each line once, in `pay_lines` or `back_pay`. They add up to `total_cents`, and so do
   its `totals`.
 - Each name in a report is the one that was loaded for the id beside it.
-- Given the same lines, a report has the same amounts for the same ids, whatever the names are.
+- A report's amounts come from its lines alone, whatever people are called.
 
-**Proved of every route:** it confirms an entry only once the same transaction has found a school day,
-the period in that day's schedule, no excuse for that date, and no conflict with the confirmed entries
-that it read. It withdraws an absence, or adds a holiday or an excuse, only once that transaction has
-looked for confirmed work and found none. It also withdraws an absence only after the call that takes
-its date out of the teacher's leaves. These claims are about calls, and can't see what a statement
-does. main.stet names the only functions that may write an entry, an absence, a leave, a holiday, an
-excuse or a schedule, and what those write is only tested.
+**Proved of every route.** It makes these checks first, in the same transaction:
+- Before confirming an entry, it finds that it's a school day, that the day's schedule has the period,
+  that the substitute isn't excused, and that no confirmed entry conflicts.
+- Before withdrawing an absence, or adding a holiday or an excuse, it looks for confirmed work and
+  finds none.
+- Before withdrawing an absence, it also calls the code that takes that date out of the teacher's leaves.
+
+Those proofs cover the one function that makes each change, so a statement elsewhere could skip the
+checks. main.stet limits which code may use access.stet's present ways to write entries, absences,
+leaves, holidays, excuses and schedules. That neither that code nor access.stet itself goes around the
+checks is only tested.
 
 **Checked by the compiler:** outside access.stet, a statement can only change an account with the pay
-office as its caller. That nothing in access.stet changes one is only tested.
+office as its caller. That nothing in access.stet changes one is only tested, as is signing in.
 
 **Checked at run time by the database,** and tested by statements that go around the routes:
 - A period has one confirmed substitute, and nobody is confirmed for two places at once.
@@ -149,8 +157,9 @@ The order of the rows that runs are found in is checked on every close and every
 **Only tested:**
 - All of the SQL, which includes matching entries to absences, adding up a teacher's periods, and
   keeping entries' times in step with schedules. So are copying holidays, excuses and earlier pay into
-  the calculation and lines out of it, each substitute's own total, the uncovered and unsupported
-  lists, the order, counts and exact dates of listed runs, and that a valid request is accepted.
+  the calculation and lines out of it, the minutes and half days that a line shows, each substitute's
+  own total, the uncovered and unsupported lists, the order, counts and exact dates of listed runs, and
+  that a valid request is accepted.
   Generated histories, with withdrawals and with corrected rates, schedules, holidays, excuses and names,
   are compared with a plain model on every request and every field of every report and run.
 - That the right names are loaded and saved with a payroll, and that a rename changes only that
