@@ -1,0 +1,1 @@
+// The names that each route takes in its query.
