@@ -1,8 +1,10 @@
 // A request never succeeds with a name in its query ignored.
 import keys
-import server/scenarios { Reply }
+import server/scenarios { Reply, TestClient }
+import server/test_db
 import ./district {
-  add_ash, add_person, close_payroll, october, office, with_rates, with_server, work_in_october,
+  claim_periods, declare_holiday, excuse, add_ash, add_person, close_payroll, october, office,
+  with_rates, with_server, work_in_october,
 }
 
 with scenarios
@@ -44,5 +46,74 @@ test "a close with a query closes nothing, and the health check takes any query"
     expect office().get("/payrolls").int_at("items.size") == 0
     expect office().post("/payrolls", body).status() == 201
     expect scenarios.anonymous().get("/healthz?x=1").status() == 200
+  })
+}
+
+// ## Every route
+
+data Request { client: TestClient, method: Text, target: Text, body: Text = "" }
+
+fn Request.send(self, query: Str = "") -> Reply {
+  joiner = if query.is_empty() { "" } else if @target.contains("?") { "&" } else { "?" }
+  @client.call(@method, "{@target}{joiner}{query}", @body)
+}
+
+// Returns a request for each route but the health check. They'd all succeed, in this order.
+fn valid_requests() -> List<Request> {
+  (ash, ann) = (add_ash(), add_person("ann", :substitute))
+  _ = ash.teacher.report(october(5), [1])
+  _ = claim_periods(ann, ash.teacher, october(5), [1, 2])
+  _ = declare_holiday(october(12), october(12))
+  _ = excuse(ann, october(13), october(13))
+  rates = `{"daily_cents":1,"long_term_daily_cents":1,"full_day_minutes":1,"long_term_days":1}`
+  schedule = `{"periods":[{"period":1,"starts":"08:00","ends":"09:00"}]}`
+  timesheet = `{"teacher_id":2,"day":"2026-10-06","periods":[1]}`
+  requests: List<(TestClient, Str, Str, Str)> = [
+    (ann.client, "POST", "/timesheets", timesheet),
+    (ash.secretary.client, "POST", "/entries/confirm", `{"entry_ids":[1]}`),
+    (ash.secretary.client, "POST", "/entries/reject", `{"entry_ids":[1]}`),
+    (ann.client, "DELETE", "/entries/2", ""),
+    (ash.teacher.client, "POST", "/absences", `{"first_day":"2026-10-06"}`),
+    (ash.teacher.client, "DELETE", "/absences/1", ""),
+    (office(), "POST", "/schools", `{"name":"elm"}`),
+    (office(), "PUT", "/schools/1/schedules/2026-11-02", schedule),
+    (office(), "POST", "/accounts", `{"name":"bo","role":"substitute"}`),
+    (office(), "PUT", "/accounts/4/name", `{"name":"anne"}`),
+    (office(), "POST", "/accounts/4/token", ""),
+    (office(), "DELETE", "/accounts/4/token", ""),
+    (office(), "POST", "/holidays", `{"first_day":"2026-10-14","last_day":"2026-10-14"}`),
+    (office(), "DELETE", "/holidays/1", ""),
+    (office(), "POST", "/excuses", `{"substitute_id":4,"first_day":"2026-10-15"}`),
+    (office(), "DELETE", "/excuses/1", ""),
+    (office(), "PUT", "/rates/2026-11-02", rates),
+    (office(), "DELETE", "/rates/2026-11-02", ""),
+    (office(), "POST", "/payrolls", `{"last_day":"2026-10-09"}`),
+  ]
+  reads = [
+    "/schools", "/schools/1/schedules/2026-10-05", "/accounts", "/accounts/4/runs", "/holidays",
+    "/absences", "/entries", "/excuses", "/rates", "/payrolls", "/payrolls/1",
+    "/payrolls/preview?last_day=2026-10-16", "/pay-lines",
+  ]
+  requests.map(((client, method, target, body)) => Request { client, method, target, body })
+    + reads.map(target => Request { client: office(), method: "GET", target })
+}
+
+// Every name that any route reads from its query, and some that are read from a path or a body.
+const names_in_use: [Str] = [
+  "after", "limit", "first_day", "last_day", "role", "school_id", "status", "substitute_id", "id",
+  "day", "teacher_id", "payroll_id",
+]
+
+// Nothing can be "!", so a route that reads the name refuses it too. One that succeeds ignored it.
+test "no route ignores a name in its query" (drawn: Text) {
+  set_time_limit(5m)
+  with_rates(() => {
+    for request in valid_requests() {
+      before = test_db.read_rows()
+      for name in names_in_use { expect is_refused_for(request.send("{name}=!"), name) }
+      expect request.send("{drawn.percent_encode()}=!").status() == 400
+      expect test_db.read_rows() == before
+      expect request.send().status() is 200 | 201 | 204
+    }
   })
 }
