@@ -5,6 +5,8 @@
 1. **Should a payroll that's already closed show a corrected name?** It doesn't. An account goes by
    its new name in reports "from then on", but a closed payroll never changes (rule 6). So it keeps
    the names that it was closed with, even a misspelt one, and its ids lead to the current ones.
+2. **Should a filter with an empty value be refused?** It isn't, since its route takes that name
+   (rule 17). `GET /pay-lines?substitute_id=` means no filter, as `after=` means the first page.
 
 ## Rules that must always hold
 
@@ -27,6 +29,7 @@
 14. Each name in a report belongs to the person whose id is beside it.
 15. Correcting a name never changes what anyone is paid.
 16. Only the pay office can change a name.
+17. A request never succeeds with a name in its query ignored, except at `/healthz`.
 
 ## Other rules
 

@@ -81,6 +81,8 @@ and keep those. A build from before then can't close a payroll once it has run, 
 
 Lists, apart from the rates and runs, take `limit` and `after` (the last page's `next`). Absences,
 entries and pay lines also take `first_day` and `last_day`. A write may have an `idempotency-key` header.
+A query or a body with a name that its route doesn't take gets a 400, `unknown_name`, whose `field` is
+that name. Only `/healthz` ignores its query.
 
 A report has `totals` by substitute, `pay_lines` for its own days, `back_pay` for earlier ones, and the
 `uncovered` and `unsupported` periods. An unsupported period's `reason` is `unconfirmed`,
@@ -172,6 +174,7 @@ The order of the rows that runs are found in is checked on every close and every
   schedule with a timesheet, a report or a withdrawal; a holiday's removal with another or with a
   report; and a close with another, a rejection or a rename. Another test crashes the server during a
   close.
+- That each route reads or refuses every name in its query.
 - Who may see and do what, on every route. No reply to a teacher, a secretary or another substitute
   changes with a substitute's pay lines. But the rates are public, so whoever may see someone's
   entries can work out roughly what they earn.

@@ -18,6 +18,7 @@ import ./holidays
 import ./leaves
 import ./matching
 import ./payrolls
+import ./queries
 import ./rate_history
 import ./schedules
 import ./schools
@@ -115,6 +116,7 @@ fn main() {
         request => access.sign_in(request, admin_token),
         http.json_errors,
         add_routes,
+        order: queries.OnlyKnownNames {},
       )
     }
   })

@@ -49,6 +49,44 @@ test "a close with a query closes nothing, and the health check takes any query"
   })
 }
 
+test "a name counts however it's spelled, and wherever it is" {
+  with_server(() => {
+    for query in ["x", "x=", "%78=1", "limit=1&&x=1", "x=1&x=2"] {
+      expect is_refused_for(office().get("/schools?{query}"), "x")
+    }
+
+    for query in ["=1", "LIMIT=1", "limit[]=1", "limit+=1", "%zz=1", "%ff=1", "?limit=1"] {
+      expect office().get("/schools?{query}").text_at("code") == "unknown_name"
+    }
+
+    for query in ["", "&", "%6cimit=1", "after=&limit=1&"] {
+      expect office().get("/schools?{query}").status() == 200
+    }
+
+    for (query, status) in [("limit=1", 200), ("x=1", 400)] {
+      expect office().call("HEAD", "/schools?{query}", "").status() == status
+    }
+  })
+}
+
+test "each list takes all of its own names at once" {
+  with_server(() => {
+    days = "first_day={october(5)}&last_day={october(6)}&"
+    for list in [
+      "/schools?",
+      "/holidays?",
+      "/payrolls?",
+      "/accounts?role=teacher&school_id=1&",
+      "/absences?{days}",
+      "/entries?{days}status=pending&",
+      "/excuses?substitute_id=1&",
+      "/pay-lines?{days}substitute_id=1&",
+    ] {
+      expect office().get("{list}limit=1&after=").status() == 200
+    }
+  })
+}
+
 // ## Every route
 
 data Request { client: TestClient, method: Text, target: Text, body: Text = "" }
