@@ -133,6 +133,55 @@ test "a named period that the day's schedule lacks is skipped until a schedule h
   })
 }
 
+// Wednesday the 7th has period 1 alone.
+fn add_ash_with_short_day() -> Campus {
+  ash = add_ash()
+  expect put_schedule(ash.id, october(7), ash_times[..1]).status() == 204
+  expect put_schedule(ash.id, october(8), ash_times).status() == 204
+  ash
+}
+
+test "a leave skips a short day, and gains it when its period is back" {
+  with_rates(() => {
+    (ash, ann) = (add_ash_with_short_day(), add_person("ann", :substitute))
+    leave = ash.teacher.report_leave(october(5), october(8), [2])
+    expect leave.status() == 201 and periods_in(leave, "absences") == [(5, 2), (6, 2), (8, 2)]
+
+    for day in [5, 6, 8] { cover(ann, ash, day, [2]) }
+    first = close_payroll(october(9))
+    expect first.int_at("report.total_cents") == 150_00
+    expect first.int_at("report.uncovered.size") == 0
+    expect first.int_at("report.unsupported.size") == 0
+
+    expect put_schedule(ash.id, october(7), ash_times).status() == 204
+    expect absences_of(ash.teacher) == [(5, 2), (6, 2), (7, 2), (8, 2)]
+    cover(ann, ash, 7, [2])
+    expect district.lines_in(close_payroll(october(12)), "back_pay")
+      == [(ann.id, 5, 25), (ann.id, 6, 25), (ann.id, 7, 75), (ann.id, 8, 25)]
+  })
+}
+
+test "a period that's held on none of a report's days is refused, and nothing is kept" {
+  with_server(() => {
+    (ash, ann) = (add_ash_with_short_day(), add_person("ann", :substitute))
+    for reply in [
+      ash.teacher.report(october(7), [2]),
+      ash.teacher.report_leave(october(5), october(8), [2, 9]),
+      district.hand_in(ann, ash.teacher, october(7), [2]),
+    ] {
+      expect reply.status() == 409 and reply.text_at("code") == "no_such_period"
+    }
+
+    // A school day with no schedule at all isn't skipped.
+    early = ash.teacher.report_leave("2026-07-31", "2026-08-03", [2])
+    expect early.text_at("code") == "no_schedule"
+
+    expect absences_of(ash.teacher) == []
+    expect put_schedule(ash.id, october(7), ash_times).status() == 204
+    expect absences_of(ash.teacher) == []
+  })
+}
+
 test "a day from before the first schedule is gained once it has one" {
   with_server(() => {
     (ash, summer) = (add_ash(), declare_holiday("2026-07-01", "2026-07-31").int_at("id"))
