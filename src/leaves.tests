@@ -259,6 +259,28 @@ test "reporting before the calendar changes is as good as after" (before: Change
   })
 }
 
+test "a report that names periods has those of a whole leave, if it has each" (changes: Changes) {
+  set_time_limit(5m)
+  with_server(() => {
+    ash = add_ash()
+    var holidays = List<Int>()
+    make_changes(ash, edit holidays, changes)
+    held = periods_in(ash.teacher.report_leave(october(7), october(13)), "absences")
+
+    choices: List<List<Int>> = [[1], [2], [3], [1, 2], [3, 1], [2, 3], [1, 2, 3], [2, 4]]
+    for named in choices {
+      teacher = add_person("una", :teacher, ash.id)
+      reply = teacher.report_leave(october(7), october(13), named)
+      if named.all(period => held.any(each => each.1 == period)) {
+        expect reply.status() == 201
+        expect periods_in(reply, "absences") == held.filter(each => named.has(each.1))
+      } else {
+        expect reply.text_at("code") == "no_such_period" and absences_of(teacher) == []
+      }
+    }
+  })
+}
+
 test "no change to the calendar brings back a withdrawn period" (changes: Changes, pick: u8) {
   set_time_limit(5m)
   with_server(() => {

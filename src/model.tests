@@ -143,8 +143,8 @@ pub fn Model.report(edit self, leave: Leave) -> Bool {
   teacher = leave.teacher
   school_days = leave.days.filter(day => @is_open(teacher.school, day))
   if school_days.is_empty() { return false }
-  for day in school_days {
-    if not leave.periods.all(period => @is_taught(Slot { day, teacher, period })) { return false }
+  for period in leave.periods {
+    if not school_days.any(day => @is_taught(Slot { day, teacher, period })) { return false }
   }
 
   @leaves.push(leave)
