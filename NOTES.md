@@ -72,7 +72,8 @@
 - A report covers all of its dates, and skips those with no school. When removing a holiday or
   setting a schedule brings a period into being on one of them, even a closed one, that period is
   absent as if it had been reported. A day that another holiday still covers gains nothing yet.
-- A report that named its periods gains only those, and skips any that the day's schedule lacks.
+- A report that names its periods has and gains only those, and skips each on the days that lack it.
+  It's refused with `no_such_period` only if one is held on none of its school days.
 - A report that's made after a withdrawal counts as usual, so that date can grow again.
 - Nothing can be claimed or confirmed for a day with no school, or a period that its schedule lacks.
 - While an entry is confirmed, its absence can't be withdrawn, and its day can't become a holiday.

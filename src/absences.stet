@@ -30,8 +30,8 @@ data Report {
 Report is Json { null_is_none = false }
 data Reported is Json { absences: List<Absence> }
 
-// Skips the days with no school, and the periods that have been reported already. The whole leave
-// is recorded, in case a day or a period is added inside it.
+// Skips the days with no school, and the periods that a day lacks or that have been reported
+// already. The whole leave is recorded, in case a day or a period is added inside it.
 fn report(reporter: Reporter, edit tx: Tx, new: Report) -> Created<Reported> {
   teacher_id = reporter.teacher_for(new.teacher_id)
   school_id = access.school_of_teacher(edit tx, teacher_id)
@@ -46,8 +46,8 @@ fn report(reporter: Reporter, edit tx: Tx, new: Report) -> Created<Reported> {
   }
 
   var absences = List<Absence>()
-  for day in days {
-    periods = schedules.find_periods(edit tx, school_id, day, new.periods).map(bell => bell.period)
+  for at, bells in schedules.find_periods(edit tx, school_id, days, new.periods) {
+    (day, periods) = (days[at], bells.map(bell => bell.period))
     absences.append(tx.execute_all<Absence>("""
       insert into {access.absences_to_report(reporter)} (teacher_id, school_id, day, period, reported_by)
       select {teacher_id}, {school_id}, {day}::date, unnest({periods}::integer[]), {reporter.id}

@@ -36,19 +36,20 @@ fn bells_on(edit tx: Tx, school_id: Int, day: Date) -> List<Bell> {
     """)
 }
 
-// Returns the wanted periods of that day, or all of them if none are named.
-pub fn find_periods(edit tx: Tx, school_id: Int, day: Date, wanted: Periods?) -> List<Bell> {
-  bells = bells_on(edit tx, school_id, day)
-  if bells.is_empty() {
+// Returns each day's wanted periods, or all of them if none are named. One that's named has to be
+// held on at least one of the days.
+pub fn find_periods(edit tx: Tx, school_id: Int, days: [Date], wanted: Periods?) -> List<List<Bell>> {
+  held = days.map(day => bells_on(edit tx, school_id, day))
+  if held.any(bells => bells.is_empty()) {
     fail error.conflict("The school has no schedule then.", code: "no_schedule")
   }
 
-  numbers = wanted else return bells
-  if not numbers.all(number => bells.any(bell => bell.period == number)) {
+  numbers = Set.of(wanted else return held)
+  if not numbers.all(number => held.any(bells => bells.any(bell => bell.period == number))) {
     fail error.conflict("The school has no such period then.", code: "no_such_period")
   }
 
-  bells.filter(bell => numbers.has(bell.period))
+  held.map(bells => bells.filter(bell => numbers.has(bell.period)))
 }
 
 pub fn has_period(edit tx: Tx, school_id: Int, day: Date, period: Int) -> Bool {

@@ -42,7 +42,7 @@ fn submit(substitute: Substitute, edit tx: Tx, new: Timesheet) -> Created<Submit
   }
 
   var entries = List<Listed>()
-  for bell in schedules.find_periods(edit tx, school_id, new.day, new.periods) {
+  for bell in schedules.find_periods(edit tx, school_id, [new.day], new.periods)[0] {
     entries.append(tx.execute_all<Listed>("""
       insert into {access.own_entries(substitute)}
         (substitute_id, teacher_id, school_id, day, period, starts, ends)
