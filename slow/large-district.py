@@ -6,7 +6,7 @@ and an empty database, so from the project's top, after a build:
 
     DATA=$(mktemp -d) kit/bin/with-database slow/large-district.py tmp/main
 """
-import collections, json, os, subprocess, sys, threading, time, urllib.error, urllib.request
+import collections, contextlib, json, os, subprocess, sys, threading, time, urllib.error, urllib.request
 
 OFFICE = "the admin token for this script"
 PORT = os.environ.get("PORT", "8099")
@@ -41,10 +41,11 @@ analyze account, absence, entry, excuse
 """
 
 
-def call(token, method, path, body=None):
+def call(token, method, path, body=None, key=None):
     request = urllib.request.Request(
         f"http://127.0.0.1:{PORT}{path}", json.dumps(body).encode() if body else None, method=method,
-        headers={"authorization": "Bearer " + token, "content-type": "application/json"})
+        headers={"authorization": "Bearer " + token, "content-type": "application/json",
+                 **({"idempotency-key": key} if key else {})})
     try:
         reply = urllib.request.urlopen(request, timeout=700)
     except urllib.error.HTTPError as refusal:
@@ -125,11 +126,11 @@ def show_the_most_runs():
     timed("GET", "/payrolls/preview?last_day=2025-01-16")
 
 
-def print_peak_memory():
+def print_peak_memory(server):
     print(*(line.strip() for line in open(f"/proc/{server.pid}/status") if line.startswith("VmHWM")))
 
 
-def run():
+def run(server):
     run_sql(HISTORY)
     first = timed("POST", "/payrolls", {"last_day": "2024-12-13"})
     assert timed("GET", f"/payrolls/{first['payroll']['id']}") == first
@@ -155,22 +156,29 @@ def run():
     assert set(statuses) == {204} and set(renames) == {200}
     show_the_most_runs()
     grow_leaves()
-    print_peak_memory()
+    print_peak_memory(server)
     name_the_most_periods()
-    print_peak_memory()
+    print_peak_memory(server)
 
 
-with open(os.path.join(os.environ.get("DATA", "."), "server.log"), "w") as log:
-    server = subprocess.Popen(
-        [sys.argv[1]], env={**os.environ, "ADMIN_TOKEN": OFFICE, "PORT": PORT}, stderr=log)
-    try:
-        for _ in range(100):
-            try:
-                call(OFFICE, "GET", "/schools")
-                break
-            except OSError:
-                time.sleep(0.1)
-        run()
-    finally:
-        server.terminate()
-        server.wait()
+@contextlib.contextmanager
+def serving(program):
+    with open(os.path.join(os.environ.get("DATA", "."), "server.log"), "w") as log:
+        server = subprocess.Popen(
+            [program], env={**os.environ, "ADMIN_TOKEN": OFFICE, "PORT": PORT}, stderr=log)
+        try:
+            for _ in range(100):
+                try:
+                    call(OFFICE, "GET", "/schools")
+                    break
+                except OSError:
+                    time.sleep(0.1)
+            yield server
+        finally:
+            server.terminate()
+            server.wait()
+
+
+if __name__ == "__main__":
+    with serving(sys.argv[1]) as server:
+        run(server)
