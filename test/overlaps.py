@@ -1,0 +1,136 @@
+#!/usr/bin/env python3
+"""Makes each long change while every kind of everyday write goes on. All have to succeed at once.
+
+A trigger has the change take seconds on a small district, as it does on a large one.
+"""
+import collections, itertools, json, os, subprocess, time, urllib.error, urllib.request, uuid
+from concurrent.futures import ThreadPoolExecutor, wait
+from datetime import date, timedelta
+
+OFFICE = "the admin token for this script"
+Person = collections.namedtuple("Person", "id token")
+
+
+def call(token, method, path, body=None, key=None):
+    request = urllib.request.Request(
+        os.environ["URL"] + path, json.dumps(body).encode() if body else None, method=method,
+        headers={"authorization": "Bearer " + token, "content-type": "application/json",
+                 **({"idempotency-key": key} if key else {})})
+    try:
+        reply = urllib.request.urlopen(request, timeout=120)
+    except urllib.error.HTTPError as refusal:
+        reply = refusal
+    return reply.status, json.loads(reply.read() or "null")
+
+
+def ok(token, method, path, body=None, keyed=False):
+    status, reply = call(token, method, path, body, str(uuid.uuid4()) if keyed else None)
+    assert status in (200, 201, 204), (method, path, body, status, reply)
+    return reply
+
+
+def sql(statements):
+    return subprocess.check_output(
+        ["psql", "-Atq", "-v", "ON_ERROR_STOP=1", "-c", statements, os.environ["DATABASE_URL"]], text=True).strip()
+
+
+def add_person(role, **rest):
+    id = ok(OFFICE, "POST", "/accounts", {"name": role, "role": role, **rest})["id"]
+    return Person(id, ok(OFFICE, "POST", f"/accounts/{id}/token")["token"])
+
+
+def schedule(periods):
+    return {"periods": [{"period": n, "starts": f"{7 + n:02}:00", "ends": f"{8 + n:02}:00"} for n in periods]}
+
+
+class School:
+    """Its teacher is away on one new Monday after another, and its substitute covers period 1."""
+
+    def __init__(self, name):
+        self.id = ok(OFFICE, "POST", "/schools", {"name": name})["id"]
+        ok(OFFICE, "PUT", f"/schools/{self.id}/schedules/2000-01-03", schedule([1, 2]))
+        self.teacher = add_person("teacher", school_id=self.id)
+        self.secretary = add_person("secretary", school_id=self.id)
+        self.substitute = add_person("substitute")
+        self.mondays = map(lambda week: str(date(2000, 1, 3) + timedelta(7 * week)), itertools.count())
+        self.days_worked = []
+
+    def work(self, keyed=False):
+        day = next(self.mondays)
+        absences = ok(self.teacher.token, "POST", "/absences", {"first_day": day}, keyed)["absences"]
+        timesheet = {"teacher_id": self.teacher.id, "day": day, "periods": [1, 2]}
+        first, second = ok(self.substitute.token, "POST", "/timesheets", timesheet, keyed)["entries"]
+        ok(self.secretary.token, "POST", "/entries/confirm", {"entry_ids": [first["id"]]}, keyed)
+        ok(self.secretary.token, "POST", "/entries/reject", {"entry_ids": [second["id"]]}, keyed)
+        ok(self.teacher.token, "DELETE", f"/absences/{absences[1]['id']}", None, keyed)
+        self.days_worked.append(day)
+
+
+def change_account(id, keyed):
+    ok(OFFICE, "PUT", f"/accounts/{id}/name", {"name": "renamed"}, keyed)
+    ok(OFFICE, "DELETE", f"/accounts/{id}/token", None, keyed)
+    ok(OFFICE, "POST", f"/accounts/{id}/token", None, keyed)
+
+
+def beside(change, slow_write, *writers):
+    """Starts the writers in turn, two a second, while the change runs. Returns its reply. It waits
+    for 3 seconds before the slow write, such as "insert on payroll", and for 3 seconds after."""
+    for when in ("before", "after"):
+        sql(f"create trigger dawdle_{when} {when} {slow_write} execute function dawdle()")
+    with ThreadPoolExecutor(200) as pool:
+        changing, writes = pool.submit(change), []
+        for writer in itertools.cycle(writers):
+            if wait([changing], 0.5).done:
+                break
+            writes.append(pool.submit(writer))
+    for when in ("before", "after"):
+        sql(f"drop trigger dawdle_{when} on {slow_write.split()[-1]}")
+    reply = changing.result()
+    for each in writes:
+        each.result()
+    return reply
+
+
+def close_beside_writes(last_day, keyed):
+    # The accounts that change are those of people whom the close names.
+    busy, named = School(f"busy to {last_day}"), School(f"named to {last_day}")
+    named.work()
+    close = lambda last_day: ok(OFFICE, "POST", "/payrolls", {"last_day": last_day}, keyed)
+    beside(lambda: close(last_day), "insert on payroll",
+           lambda: busy.work(keyed),
+           lambda: change_account(named.teacher.id, keyed),
+           lambda: change_account(named.substitute.id, keyed))
+
+    # What that close didn't pay, the next one does.
+    close(str(date.fromisoformat(last_day) + timedelta(1)))
+    for school in (busy, named):
+        lines = ok(OFFICE, "GET", f"/pay-lines?substitute_id={school.substitute.id}")["items"]
+        assert [(each["line"]["day"], each["line"]["cents"]) for each in lines] == [
+            (day, 50_00) for day in sorted(school.days_worked)]
+
+
+def run():
+    sql("create function dawdle() returns trigger language plpgsql as 'begin perform pg_sleep(3); return null; end'")
+    ok(OFFICE, "PUT", "/rates/2000-01-03", {
+        "daily_cents": 100_00, "long_term_daily_cents": 150_00, "full_day_minutes": 240, "long_term_days": 3})
+    close_beside_writes("2026-01-05", keyed=False)
+
+
+def wait_until_up():
+    for _ in range(600):
+        try:
+            return urllib.request.urlopen(os.environ["URL"] + "/healthz")
+        except OSError:
+            time.sleep(0.1)
+    raise SystemExit("the server didn't start")
+
+
+with open("server.log", "w") as log:
+    server = subprocess.Popen(
+        [os.environ["PROGRAM"]], env={**os.environ, "ADMIN_TOKEN": OFFICE}, stderr=log)
+    try:
+        wait_until_up()
+        run()
+    finally:
+        server.terminate()
+        server.wait()
