@@ -358,5 +358,14 @@ pub Migrations is db.Schema {
           join account on account.id = shown.account_id
         """,
     ),
+    // Postgres takes a unique column for a key, unless its index is partial. Changing a key
+    // conflicts with every transaction that adds a row that refers to the account, as a close does.
+    db.step(
+      "token_is_not_a_key",
+      """
+        alter table account drop constraint account_token_hash_key;
+        create unique index account_token_hash_key on account (token_hash) where token_hash is not null
+        """,
+    ).ignorable(),
   ]
 }
