@@ -5,12 +5,18 @@ Run it as large-district.py says:
 
     DATA=$(mktemp -d) kit/bin/with-database slow/long-changes.py tmp/main
 """
-import importlib, sys, time
+import importlib, os, subprocess, sys, time, uuid
 from concurrent.futures import ThreadPoolExecutor, wait
 
 sys.dont_write_bytecode = True
 district = importlib.import_module("large-district")
 OFFICE, call, run_sql = district.OFFICE, district.call, district.run_sql
+
+
+def select(query):
+    """Returns the rows of a query whose columns are numbers."""
+    text = subprocess.check_output(["psql", "-At", "-F", " ", "-c", query, os.environ["DATABASE_URL"]], text=True)
+    return [[int(value) for value in line.split()] for line in text.splitlines()]
 
 
 def new_token(id):
@@ -19,8 +25,8 @@ def new_token(id):
     return reply["token"]
 
 
-def close(last_day):
-    return call(OFFICE, "POST", "/payrolls", {"last_day": last_day})
+def close(last_day, key=None):
+    return call(OFFICE, "POST", "/payrolls", {"last_day": last_day}, key)
 
 
 def beside(what, change, expected, write, every):
@@ -58,6 +64,28 @@ def close_beside_token_changes():
         assert closed["report"] == preview
 
 
+def keyed_close_beside_keyed_confirmations():
+    assert close("2024-12-16")[0] == 201
+    pending = select("""select id, 6001 + school_id from entry where status = 'pending' and school_id = (
+                          select mode() within group (order by school_id) from entry where status = 'pending')
+                        order by id""")
+    secretary = new_token(pending[0][1])
+
+    def confirm(n):
+        chosen = {"entry_ids": [pending[n % len(pending)][0]]}
+        return call(secretary, "POST", "/entries/confirm", chosen, str(uuid.uuid4()))[0]
+
+    assert {confirm(n) for n in range(54)} == {204}
+    time.sleep(70)  # Once Postgres has counted the keys, it reads all of them to find one.
+    keyed_close = lambda: close("2024-12-17", "the close's own key")
+    closed, statuses = beside("a close with a key", keyed_close, 201, lambda n: confirm(54 + n), every=2)
+    assert set(statuses) == {204}
+    status, again = keyed_close()
+    assert again == closed or (status, again["code"]) == (409, "already_done")  # if it's over 1 MiB
+    assert select("select max(id) from payroll") == [[closed["payroll"]["id"]]]
+
+
 with district.serving(sys.argv[1]):
     run_sql(district.HISTORY)
     close_beside_token_changes()
+    keyed_close_beside_keyed_confirmations()
