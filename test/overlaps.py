@@ -72,23 +72,30 @@ def change_account(id, keyed):
     ok(OFFICE, "POST", f"/accounts/{id}/token", None, keyed)
 
 
-def beside(change, slow_write, *writers):
-    """Starts the writers in turn, two a second, while the change runs. Returns its reply. It waits
-    for 3 seconds before the slow write, such as "insert on payroll", and for 3 seconds after."""
-    for when in ("before", "after"):
-        sql(f"create trigger dawdle_{when} {when} {slow_write} execute function dawdle()")
+def beside(change, first_write, *writers):
+    """Starts the writers in turn, two a second, while the change runs. It waits for 3 seconds before
+    its first write, such as "insert on payroll", and for 3 at its commit for each row of that."""
+    sql(f"""create sequence tries;
+        create function begin_slowly() returns trigger language plpgsql
+          as $$begin perform nextval('tries'), pg_sleep(3); return null; end$$;
+        create function end_slowly() returns trigger language plpgsql
+          as $$begin perform pg_sleep(3); return null; end$$;
+        create trigger begin_slowly before {first_write} execute function begin_slowly();
+        create constraint trigger end_slowly after {first_write} initially deferred
+          for each row execute function end_slowly()""")
     with ThreadPoolExecutor(200) as pool:
         changing, writes = pool.submit(change), []
         for writer in itertools.cycle(writers):
             if wait([changing], 0.5).done:
                 break
             writes.append(pool.submit(writer))
-    for when in ("before", "after"):
-        sql(f"drop trigger dawdle_{when} on {slow_write.split()[-1]}")
-    reply = changing.result()
-    for each in writes:
+    for each in [changing] + writes:
         each.result()
-    return reply
+
+    # A change that can lose to another write once can lose every time.
+    tries = sql("select last_value from tries")
+    assert tries == "1", f"the change was run {tries} times"
+    sql("drop function begin_slowly, end_slowly cascade; drop sequence tries")
 
 
 def close_beside_writes(last_day, keyed):
@@ -110,10 +117,14 @@ def close_beside_writes(last_day, keyed):
 
 
 def run():
-    sql("create function dawdle() returns trigger language plpgsql as 'begin perform pg_sleep(3); return null; end'")
     ok(OFFICE, "PUT", "/rates/2000-01-03", {
         "daily_cents": 100_00, "long_term_daily_cents": 150_00, "full_day_minutes": 240, "long_term_days": 3})
     close_beside_writes("2026-01-05", keyed=False)
+
+    # Once Postgres knows that there are few keys, it reads all of them to find one.
+    School("keyed").work(keyed=True)
+    sql("analyze acted_once")
+    close_beside_writes("2026-02-02", keyed=True)
 
 
 def wait_until_up():
