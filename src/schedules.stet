@@ -38,7 +38,12 @@ fn bells_on(edit tx: Tx, school_id: Int, day: Date) -> List<Bell> {
 
 // Returns each day's wanted periods, or all of them if none are named. One that's named has to be
 // held on at least one of the days.
-pub fn find_periods(edit tx: Tx, school_id: Int, days: [Date], wanted: Periods?) -> List<List<Bell>> {
+pub fn find_periods(
+  edit tx: Tx,
+  school_id: Int,
+  days: [Date],
+  wanted: Periods?,
+) -> List<List<Bell>> {
   held = days.map(day => bells_on(edit tx, school_id, day))
   if held.any(bells => bells.is_empty()) {
     fail error.conflict("The school has no schedule then.", code: "no_schedule")
