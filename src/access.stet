@@ -346,3 +346,10 @@ PayrollNames is tables.Shared { name = "payroll_name" }
 pub fn payroll_names(_: PayOffice) -> sql.Writable<PayrollNames, sql.Everyone> {
   PayrollNames.rows()
 }
+
+// ## Turns
+
+pub type Turns {}
+Turns is tables.Shared { name = "turn" }
+
+pub fn turns_to_take(_: PayOffice) -> sql.Writable<Turns, sql.Everyone> { Turns.rows() }

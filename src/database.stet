@@ -367,5 +367,10 @@ pub Migrations is db.Schema {
         create unique index account_token_hash_key on account (token_hash) where token_hash is not null
         """,
     ).ignorable(),
+    // These rows are only there to be locked. See turns.stet.
+    db.step(
+      "create_turn",
+      "create table turn (name text primary key); insert into turn values ('payrolls')",
+    ),
   ]
 }

@@ -70,7 +70,9 @@ claim never uses access.leave_days_to_report except [absences.report, absences.w
 claim never uses access.holidays_for_office except [holidays.insert, holidays.remove_holiday]
 claim never uses access.excuses_to_grant except [excuses.insert, excuses.remove_excuse]
 
-fn add_routes(edit router: http.Router<Text>) {
+fn add_routes(edit router: http.Router<Text>, long_changes: db.Database) {
+  from long_changes
+
   schools.add_routes(edit router)
   accounts.add_routes(edit router)
   holidays.add_routes(edit router)
@@ -80,7 +82,7 @@ fn add_routes(edit router: http.Router<Text>) {
   decisions.add_routes(edit router)
   excuses.add_routes(edit router)
   rate_history.add_routes(edit router)
-  payrolls.add_routes(edit router)
+  payrolls.add_routes(edit router, long_changes)
   work_history.add_routes(edit router)
   router.health("/healthz", () => true)
 }
@@ -105,6 +107,9 @@ fn main() {
   var opened = db.open_from_settings(db.all_serializable())
   opened.migrate<database.Migrations>()
 
+  // Those that take too long for that use locks instead, as turns.stet explains.
+  long_changes = db.open_from_settings(db.all_read_committed())
+
   // Up to four cores serve requests. They share what's created above, and the database's
   // connections. Each has its own copy of anything that's created inside this call.
   cores.each(config.core_count(port), _ => {
@@ -115,7 +120,7 @@ fn main() {
         http_config,
         request => access.sign_in(request, admin_token),
         http.json_errors,
-        add_routes,
+        router => add_routes(edit router, long_changes),
         order: queries.OnlyKnownNames {},
       )
     }

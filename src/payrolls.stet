@@ -4,7 +4,7 @@ import error
 import json { Json }
 import sql { Row }
 import time { Date }
-import server/db { Page, Tx }
+import server/db { Db, Page, Tx }
 import server/http { Created }
 import server/row
 import server/row_ids
@@ -13,12 +13,15 @@ import ./access { PayOffice, User }
 import ./inputs { Day, DayFilter, Paging }
 import ./names { NamedUncovered, NamedUnsupported, Names }
 import ./pay_lines { PayLine }
+import ./turns
 import ./unmatched { Uncovered, Unsupported }
 
-pub fn add_routes(edit router: http.Router<Text>) {
+pub fn add_routes(edit router: http.Router<Text>, long_changes: db.Database) {
+  from long_changes
+
   // A close reads the whole district's history.
   router.with(http.Options { time_limit: 10m, cpu: 10s, memory: 1 << 30 }, group => {
-    group.change("POST /payrolls", close)
+    group.writes(close_route.planned, call => with Db = long_changes { close(call) })
     group.query("GET /payrolls/preview", preview)
     group.query("GET /payrolls/:id", show_payroll)
   })
@@ -128,31 +131,77 @@ fn Payroll.holding<T: Copy>(self, items: [T]) -> List<InPayroll<T>> {
   items.map(item => InPayroll { payroll_id: @id, item })
 }
 
-// Returns what a close would pay, and saves nothing.
-fn draft(office: PayOffice, edit tx: Tx, last_day: Date) -> Report {
-  closed_through =
-    tx.one<Date>("select last_day from {access.payrolls(office)} order by last_day desc limit 1")
+fn last_closed_day(office: PayOffice, edit tx: Tx) -> Date? {
+  tx.one<Date>("select last_day from {access.payrolls(office)} order by last_day desc limit 1")
+}
+
+fn check_is_open(last_day: Date, closed_through: Date?) {
   if closed_through is some(closed) and last_day <= closed {
     fail error.conflict("That day is in a closed payroll.", code: "already_closed")
   }
-
-  Report(
-    pay_lines.due(office, edit tx, closed_through, last_day),
-    unmatched.uncovered(office, edit tx, last_day),
-    unmatched.unsupported(office, edit tx, last_day),
-    names.current(office, edit tx),
-  )
 }
+
+// What a close would pay. It has to be read from one snapshot, or a period that's moved from one
+// substitute to another meanwhile could be paid to both.
+data Draft {
+  closed_through: Date?,
+  lines: List<PayLine>,
+  uncovered: List<Uncovered>,
+  unsupported: List<Unsupported>,
+  people: Names,
+}
+
+fn Draft.new(office: PayOffice, edit tx: Tx, last_day: Date) -> Draft {
+  closed_through = last_closed_day(office, edit tx)
+  Draft {
+    closed_through,
+    lines: pay_lines.due(office, edit tx, closed_through, last_day),
+    uncovered: unmatched.uncovered(office, edit tx, last_day),
+    unsupported: unmatched.unsupported(office, edit tx, last_day),
+    people: names.current(office, edit tx),
+  }
+}
+
+fn Draft.report(self) -> Report { Report(@lines, @uncovered, @unsupported, @people) }
 
 data Previewed is http.Query { last_day: Day }
 
 fn preview(office: PayOffice, edit tx: Tx, wanted: Previewed) -> Report {
-  draft(office, edit tx, wanted.last_day)
+  check_is_open(wanted.last_day, last_closed_day(office, edit tx))
+  Draft(office, edit tx, wanted.last_day).report()
 }
 
-fn close(office: PayOffice, edit tx: Tx, closing: Closing) -> Created<Closed> {
+data CloseInputs { closing: Closing }
+const close_route: turns.Route<PayOffice, CloseInputs> = "POST /payrolls"
+
+data NeedsDraft { last_day: Date }
+
+// A close pays what was owed when it was drafted, and leaves later changes to the next one. It's
+// tried with no draft first, so that a repeat or a refusal doesn't wait for one.
+fn close(call: http.Call<PayOffice>) -> http.Response {
+  var draft: Draft? = none
+  loop {
+    return turns.run_change(call, (office: PayOffice, edit tx: Tx, closing: Closing) => {
+      save(office, edit tx, closing, draft)
+    }) catch NeedsDraft(needed) {
+      draft = db.snapshot(tx => Draft(call.verified(), edit tx, needed.last_day))
+      continue
+    }
+  }
+}
+
+fn save(office: PayOffice, edit tx: Tx, closing: Closing, drafted: Draft?) -> Created<Closed> {
   inputs.check_not_future(closing.last_day)
-  report = draft(office, edit tx, closing.last_day)
+  turns.take_payrolls(office, edit tx)
+  closed_through = last_closed_day(office, edit tx)
+  check_is_open(closing.last_day, closed_through)
+
+  // A draft from before the latest payroll would pay that one's lines again.
+  report = match drafted {
+    some(draft) if draft.closed_through == closed_through => draft.report()
+    else => fail NeedsDraft { last_day: closing.last_day }
+  }
+
   payroll = row.required(tx.execute_one<Payroll>("""
     insert into {access.payrolls(office)} (last_day, closed_by)
     values ({closing.last_day}, {access.id_of(office.id)}) returning *

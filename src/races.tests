@@ -181,6 +181,52 @@ test "a second rejection races a close, and is listed by the one that takes its 
   })
 }
 
+test "two closes race, and the later one pays only what the earlier didn't" {
+  set_time_limit(5m)
+  with_rates(() => {
+    (ash, ann) = (add_ash(), add_person("ann", :substitute))
+    for day in [friday, "2027-02-15"] { _ = work(ann, ash, day, [1]) }
+    statuses = race(() => close_payroll(friday), () => close_payroll("2027-02-15"))
+    expect statuses is (201 | 409, 201)
+    expect test_db.rows("select cents from pay_line") == [["5000"], ["5000"]]
+  })
+}
+
+test "a close races its own repeat, and both get the one payroll" {
+  set_time_limit(5m)
+  with_rates(() => {
+    _ = work(add_person("ann", :substitute), add_ash(), friday, [1])
+    (keyed, body) = (office().with_header("idempotency-key", "k"), `{"last_day":"2027-02-12"}`)
+    (first, second) = simulate(only: [], () => {
+      tasks.all(() => keyed.post("/payrolls", body), () => keyed.post("/payrolls", body))
+    })
+
+    expect first.int_at("report.total_cents") == 50_00 and second.body == first.body
+    expect count("select id from payroll") == 1
+    expect keyed.post("/payrolls", `{"last_day":"2027-02-15"}`).text_at("code") == "key_reused"
+  })
+}
+
+test "a period moves to another substitute during a close, which doesn't pay both" {
+  set_time_limit(5m)
+  with_rates(() => {
+    (ash, ann, bo) = (add_ash(), add_person("ann", :substitute), add_person("bo", :substitute))
+    (wrong, right) = (work(ann, ash, friday, [1]), claim_periods(bo, ash.teacher, friday, [1]))
+    statuses = race(
+      () => close_payroll(friday),
+      () => {
+        _ = ash.secretary.reject(wrong)
+        ash.secretary.confirm(right)
+      },
+    )
+
+    expect statuses == (201, 204) and count("select cents from pay_line") <= 1
+    _ = close_payroll("2027-02-15")
+    expect test_db.rows("select substitute_id from pay_line group by 1 having sum(cents) <> 0")
+      == [["{bo.id}"]]
+  })
+}
+
 test "a corrected name races a close, which keeps the one name that it replied with" {
   set_time_limit(5m)
   with_rates(() => {

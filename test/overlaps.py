@@ -95,7 +95,7 @@ def beside(change, first_write, *writers):
     # A change that can lose to another write once can lose every time.
     tries = sql("select last_value from tries")
     assert tries == "1", f"the change was run {tries} times"
-    sql("drop function begin_slowly, end_slowly cascade; drop sequence tries")
+    sql("set client_min_messages = warning; drop function begin_slowly, end_slowly cascade; drop sequence tries")
 
 
 def close_beside_writes(last_day, keyed):
