@@ -85,7 +85,21 @@ def keyed_close_beside_keyed_confirmations():
     assert select("select max(id) from payroll") == [[closed["payroll"]["id"]]]
 
 
+def remove_holiday_beside_reports():
+    holiday = call(OFFICE, "POST", "/holidays", {"first_day": "2026-01-06", "last_day": "2027-01-06"})[1]
+    run_sql("""insert into leave_day select teacher_id, school_id, day + 1463, periods, reported_by
+               from leave_day where day between '2022-01-04' and '2023-01-04'""")
+    teachers = [new_token(id) for id in range(2, 202)]
+    report = lambda n: call(teachers[n], "POST", "/absences", {"first_day": "2027-01-11"})[0]
+    remove = lambda: call(OFFICE, "DELETE", f"/holidays/{holiday['id']}")
+    _, statuses = beside("a holiday's removal", remove, 204, report, every=3)
+    assert set(statuses) == {201}
+    assert select("""select count(*), count(distinct (teacher_id, day, period)) from absence
+                     where day >= '2026-01-06'""") == [[6 * (250 * 262 + len(statuses))] * 2]
+
+
 with district.serving(sys.argv[1]):
     run_sql(district.HISTORY)
     close_beside_token_changes()
     keyed_close_beside_keyed_confirmations()
+    remove_holiday_beside_reports()
