@@ -57,11 +57,11 @@ class School:
 
     def work(self, keyed=False):
         day = next(self.mondays)
-        absences = ok(self.teacher.token, "POST", "/absences", {"first_day": day}, keyed)["absences"]
         timesheet = {"teacher_id": self.teacher.id, "day": day, "periods": [1, 2]}
         first, second = ok(self.substitute.token, "POST", "/timesheets", timesheet, keyed)["entries"]
         ok(self.secretary.token, "POST", "/entries/confirm", {"entry_ids": [first["id"]]}, keyed)
         ok(self.secretary.token, "POST", "/entries/reject", {"entry_ids": [second["id"]]}, keyed)
+        absences = ok(self.teacher.token, "POST", "/absences", {"first_day": day}, keyed)["absences"]
         ok(self.teacher.token, "DELETE", f"/absences/{absences[1]['id']}", None, keyed)
         self.days_worked.append(day)
 
@@ -116,15 +116,43 @@ def close_beside_writes(last_day, keyed):
             (day, 50_00) for day in sorted(school.days_worked)]
 
 
+def grow_leave(school, change, first_write, keyed):
+    """The change adds to the school's leave from 2026-03-02 to the 4th. Other teachers report the
+    same days meanwhile, and all have to end up with every period of them."""
+    leave = {"first_day": "2026-03-02", "last_day": "2026-03-04"}
+    away = [add_person("teacher", school_id=school.id)]
+    ok(away[0].token, "POST", "/absences", leave)
+
+    def report():
+        teacher = add_person("teacher", school_id=school.id)
+        away.append(teacher)
+        ok(teacher.token, "POST", "/absences", leave, keyed)
+
+    beside(change, first_write, report, lambda: school.work(keyed), lambda: change_account(away[0].id, keyed))
+    held = [(f"2026-03-0{day}", each["period"]) for day in (2, 3, 4)
+            for each in ok(OFFICE, "GET", f"/schools/{school.id}/schedules/2026-03-0{day}")["periods"]]
+    assert sql(f"""select distinct string_agg(day || ' ' || period, ',' order by day, period) from absence
+                   where teacher_id in ({','.join(str(each.id) for each in away)}) group by teacher_id
+               """) == ",".join(f"{day} {period}" for day, period in held)
+
+
+def remove_holiday_beside_writes(keyed):
+    school = School(f"holiday, {keyed=}")
+    holiday = ok(OFFICE, "POST", "/holidays", {"first_day": "2026-03-03", "last_day": "2026-03-03"})
+    remove = lambda: ok(OFFICE, "DELETE", f"/holidays/{holiday['id']}", None, keyed)
+    grow_leave(school, remove, "delete on holiday", keyed)
+
+
 def run():
     ok(OFFICE, "PUT", "/rates/2000-01-03", {
         "daily_cents": 100_00, "long_term_daily_cents": 150_00, "full_day_minutes": 240, "long_term_days": 3})
-    close_beside_writes("2026-01-05", keyed=False)
 
     # Once Postgres knows that there are few keys, it reads all of them to find one.
     School("keyed").work(keyed=True)
     sql("analyze acted_once")
-    close_beside_writes("2026-02-02", keyed=True)
+    for last_day, keyed in (("2026-01-05", True), ("2026-02-02", False)):
+        close_beside_writes(last_day, keyed)
+        remove_holiday_beside_writes(keyed)
 
 
 def wait_until_up():
