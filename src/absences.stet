@@ -11,11 +11,12 @@ import ./holidays
 import ./inputs { Day, DayFilter, Paging, Periods }
 import ./leaves
 import ./schedules
+import ./turns
 
 pub fn add_routes(edit router: http.Router<Text>) {
-  router.change("POST /absences", report)
+  turns.add_change(edit router, "POST /absences", report)
   router.read("GET /absences", list_absences)
-  router.change("DELETE /absences/:id", withdraw)
+  turns.add_change(edit router, "DELETE /absences/:id", withdraw)
 }
 
 data Absence is Json, Row { id: Int, teacher_id: Int, school_id: Int, day: Date, period: Int }
@@ -38,6 +39,7 @@ fn report(reporter: Reporter, edit tx: Tx, new: Report) -> Created<Reported> {
   last_day = new.last_day else new.first_day
   inputs.check_time_away("absence", new.first_day, last_day)
 
+  turns.share_leaves(edit tx)
   calendar = holidays.load_calendar(edit tx)
   dates = new.first_day.through(last_day)
   days = dates.filter(day => { calendar.is_school_day(school_id, day.day_number()) })
@@ -70,6 +72,7 @@ fn withdraw(reporter: Reporter, edit tx: Tx, id: Int) {
     fail error.conflict("A substitute is confirmed for that period.", code: "work_confirmed")
   }
 
+  turns.share_leaves(edit tx)
   leaves.forget(reporter, edit tx, absence.teacher_id, absence.day)
   delete(reporter, edit tx, absence)
 }

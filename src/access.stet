@@ -353,3 +353,4 @@ pub type Turns {}
 Turns is tables.Shared { name = "turn" }
 
 pub fn turns_to_take(_: PayOffice) -> sql.Writable<Turns, sql.Everyone> { Turns.rows() }
+pub fn turns_to_share() -> sql.Writable<Turns, sql.Everyone> { Turns.rows() }

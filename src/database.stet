@@ -372,5 +372,8 @@ pub Migrations is db.Schema {
       "create_turn",
       "create table turn (name text primary key); insert into turn values ('payrolls')",
     ),
+    // An older build wouldn't wait for this turn, so its report could miss a day that's being
+    // added.
+    db.step("add_leaves_turn", "insert into turn values ('leaves')").block_rollback(),
   ]
 }

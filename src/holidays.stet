@@ -3,7 +3,7 @@ import error
 import json { Json }
 import sql { Row }
 import time { Date }
-import server/db { Page, Tx }
+import server/db { Db, Page, Tx }
 import server/http { Created }
 import server/row
 import server/verbs { Verbs }
@@ -12,11 +12,16 @@ import ./calendar { Calendar }
 import ./inputs { Day, Paging }
 import ./leaves
 import ./schools
+import ./turns
 
-pub fn add_routes(edit router: http.Router<Text>) {
+pub fn add_routes(edit router: http.Router<Text>, long_changes: db.Database) {
+  from long_changes
+
   router.change("POST /holidays", add_holiday)
   router.read("GET /holidays", list_holidays)
-  router.with(leaves.route_options, group => group.change("DELETE /holidays/:id", remove_holiday))
+  router.with(turns.route_options, group => group.writes(removal_route.planned, call => {
+    with Db = long_changes { turns.run_change(call, remove_holiday) }
+  }))
 }
 
 data NewHoliday is Json { first_day: Day, last_day: Day, school_id: Int? = none }
@@ -53,6 +58,9 @@ fn insert(office: PayOffice, edit tx: Tx, new: NewHoliday) -> Holiday {
 fn list_holidays(_: User, paging: Paging) -> Page<Holiday> {
   db.page<Holiday>(access.holidays(), "first_day, id", paging.page())
 }
+
+data RemovalInputs { id: Int }
+const removal_route: turns.Route<PayOffice, RemovalInputs> = "DELETE /holidays/:id"
 
 fn remove_holiday(office: PayOffice, edit tx: Tx, id: Int) {
   removed = error.found(

@@ -3,11 +3,11 @@
 import sql { Row }
 import time { Date }
 import server/db { Tx }
-import server/http
 import ./access { PayOffice, Reporter }
 import ./holidays
 import ./inputs { Periods }
 import ./schedules
+import ./turns
 
 // A report that names no periods covers every number that a schedule could have.
 pub fn record(
@@ -34,13 +34,11 @@ pub fn forget(reporter: Reporter, edit tx: Tx, teacher_id: Int, day: Date) {
     """)
 }
 
-// For the routes that call `grow`. Removing a long holiday can add millions of absences.
-pub const route_options = http.Options { time_limit: 10m }
-
 data SchoolDay is Row { school_id: Int, day: Date }
 
 // Adds the absences that leaves lack on these dates, at one school or at all of them.
 pub fn grow(office: PayOffice, edit tx: Tx, school_id: Int?, first_day: Date, last_day: Date?) {
+  turns.take_leaves(office, edit tx)
   var rows = access.leave_days_for_office(office).where("day >= {first_day}")
   if last_day is some(last) { rows = rows.where("day <= {last}") }
   if school_id is some(id) { rows = rows.where("school_id = {id}") }

@@ -23,6 +23,7 @@ import ./rate_history
 import ./schedules
 import ./schools
 import ./timesheets
+import ./turns
 import ./work_history
 
 // Whichever route confirms an entry, the same transaction has found that it has no conflict with
@@ -59,6 +60,10 @@ claim before absences.delete(_, _, absence) inside db.change {
   leaves.forget(_, _, absence.teacher_id, absence.day) called
 }
 
+// No leave is recorded or cut short without sharing the turn that leaves grow in.
+claim before leaves.record(_, _, _, _, _, _) inside db.change { turns.share_leaves returned _ }
+claim before leaves.forget(_, _, _, _) inside db.change { turns.share_leaves returned _ }
+
 // A new route can't get around those by a statement of its own.
 claim never uses access.entries_to_decide except [decisions.confirm, decisions.decide]
 claim never uses access.own_entries except [timesheets.submit, timesheets.withdraw]
@@ -75,7 +80,7 @@ fn add_routes(edit router: http.Router<Text>, long_changes: db.Database) {
 
   schools.add_routes(edit router)
   accounts.add_routes(edit router)
-  holidays.add_routes(edit router)
+  holidays.add_routes(edit router, long_changes)
   schedules.add_routes(edit router)
   absences.add_routes(edit router)
   timesheets.add_routes(edit router)

@@ -162,6 +162,31 @@ test "a withdrawal races a schedule, and its period doesn't come back" {
   })
 }
 
+test "a withdrawal races a holiday's removal, and its period doesn't come back" {
+  set_time_limit(5m)
+  with_server(() => {
+    ash = add_ash()
+    absence = "/absences/{ash.teacher.report_leave(friday, friday).int_at("absences.0.id")}"
+    holiday = declare_holiday(friday, friday).int_at("id")
+    statuses = race(() => ash.teacher.client.delete(absence), () => remove_holiday(holiday))
+    expect statuses == (204, 204) and test_db.rows("select period from absence") == [["2"]]
+  })
+}
+
+test "a holiday's removal races a schedule, and a leave gains what they add together" {
+  set_time_limit(5m)
+  with_server(() => {
+    ash = add_ash()
+    holiday = declare_holiday(friday, friday).int_at("id")
+    _ = ash.teacher.report_leave("2027-02-11", friday)
+    statuses = race(
+      () => remove_holiday(holiday),
+      () => put_schedule(ash.id, friday, ash_times + [("13:00", "14:00")]),
+    )
+    expect statuses == (204, 204) and absent_on_friday() == 3
+  })
+}
+
 test "a second rejection races a close, and is listed by the one that takes its pay back" {
   set_time_limit(5m)
   with_rates(() => {

@@ -11,9 +11,10 @@ import ./access { PayOffice, User }
 import ./inputs { Day, PeriodNumber, Periods }
 import ./leaves
 import ./schools
+import ./turns
 
 pub fn add_routes(edit router: http.Router<Text>) {
-  router.with(leaves.route_options, group => {
+  router.with(turns.route_options, group => {
     group.change("PUT /schools/:school_id/schedules/:first_day", set_schedule)
   })
 

@@ -3,6 +3,7 @@
 // Postgres may abort a serializable transaction for any write that overlaps it, even if all they
 // share is the table of idempotency keys, so a long one may never finish. A long change therefore
 // runs at read committed, and takes turns with just the writes that it depends on.
+import backoff
 import error
 import type_parts
 import server/db { Tx }
@@ -14,11 +15,28 @@ import server/verbs { Caller, Outcome }
 import ./access { PayOffice }
 
 // ## Turns
-// Each is a row's lock, so it lasts until the transaction ends.
+// Each is a row's lock, so it lasts until the transaction ends. A long change takes one by updating
+// the row. So if it commits after an everyday write's snapshot, that write conflicts when it comes
+// to share the turn, and is run again.
+
+// A long change has the turn.
+pub type Busy {}
 
 // Waits for any other close that's being saved.
 pub fn take_payrolls(office: PayOffice, edit tx: Tx) {
   tx.must_change("update {access.turns_to_take(office)} set name = name where name = 'payrolls'")
+}
+
+// Waits for the reports and withdrawals that are under way, and holds up any others.
+pub fn take_leaves(office: PayOffice, edit tx: Tx) {
+  tx.must_change("update {access.turns_to_take(office)} set name = name where name = 'leaves'")
+}
+
+pub fn share_leaves(edit tx: Tx) {
+  free = tx.one<Text>(
+    "select name from {access.turns_to_share()} where name = 'leaves' for share skip locked"
+  )
+  if free is none { fail Busy {} }
 }
 
 // ## Routes
@@ -49,4 +67,28 @@ pub inline fn run_change<W: Caller<Text>, A: record of Input, O: row_ids.Searcha
     :optional,
     (caller, tx) => handler(caller, edit tx, ..call.inputs<A>()),
   )
+}
+
+// For the routes that take or share a turn. Removing a long holiday can add millions of absences.
+pub const route_options = http.Options { time_limit: 10m }
+
+// Like `router.change`, for a handler that shares a turn. It waits between transactions, or a few
+// seconds of such requests would hold all of the connections.
+pub inline fn add_change<W: Caller<Text>, A: record of Input, O: row_ids.Searchable + Outcome of db.Recorded>(
+  edit router: http.Router<Text>,
+  route: Route<W, A>,
+  handler: pure fn(W, edit Tx, ..A) -> O fails Busy | error.Error allowing marks.InTx,
+) {
+  from handler
+
+  router.with(route_options, group => group.writes(route.planned, call => {
+    // Only the route's time limit ends the wait.
+    var retries = backoff.Backoff.new(Int.max_value(), first_delay: 10ms, max_delay: 1s)
+    loop {
+      return run_change<W, A, O, Busy>(call, handler) catch Busy(_) {
+        if not retries.wait() { fail error.unavailable() }
+        continue
+      }
+    }
+  }))
 }

@@ -143,6 +143,25 @@ def remove_holiday_beside_writes(keyed):
     grow_leave(school, remove, "delete on holiday", keyed)
 
 
+def wait_without_connections():
+    """More reports wait for a long change than the server has connections, and hold up nothing else."""
+    school = School("waiting")
+    psql = subprocess.Popen(["psql", "-Atq", os.environ["DATABASE_URL"]],
+                            stdin=subprocess.PIPE, stdout=subprocess.PIPE, text=True)
+    print("begin; update turn set name = name where name = 'leaves' returning name;", file=psql.stdin, flush=True)
+    assert psql.stdout.readline() == "leaves\n"
+    with ThreadPoolExecutor(40) as pool:
+        reports = [pool.submit(ok, school.teacher.token, "POST", "/absences", {"first_day": next(school.mondays)}, True)
+                   for _ in range(40)]
+        assert not wait(reports, 2).done
+        timesheet = {"teacher_id": school.teacher.id, "day": "2000-01-03", "periods": [1]}
+        [entry] = ok(school.substitute.token, "POST", "/timesheets", timesheet)["entries"]
+        ok(school.secretary.token, "POST", "/entries/confirm", {"entry_ids": [entry["id"]]})
+        assert ok(school.teacher.token, "GET", "/absences")["items"] == []
+        psql.communicate("commit;")
+    assert [len(each.result()["absences"]) for each in reports] == [2] * 40
+
+
 def run():
     ok(OFFICE, "PUT", "/rates/2000-01-03", {
         "daily_cents": 100_00, "long_term_daily_cents": 150_00, "full_day_minutes": 240, "long_term_days": 3})
@@ -153,6 +172,7 @@ def run():
     for last_day, keyed in (("2026-01-05", True), ("2026-02-02", False)):
         close_beside_writes(last_day, keyed)
         remove_holiday_beside_writes(keyed)
+    wait_without_connections()
 
 
 def wait_until_up():
