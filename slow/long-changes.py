@@ -98,8 +98,20 @@ def remove_holiday_beside_reports():
                      where day >= '2026-01-06'""") == [[6 * (250 * 262 + len(statuses))] * 2]
 
 
+def backdate_schedule_beside_reports():
+    periods = [{"period": n, "starts": f"{7 + n:02}:00", "ends": f"{7 + n:02}:50"} for n in range(1, 8)]
+    backdate = lambda: call(OFFICE, "PUT", "/schools/1/schedules/2022-01-01", {"periods": periods})
+    teachers = [new_token(id) for id in range(100, 5001, 100)]
+    report = lambda n: call(teachers[n % 50], "POST", "/absences", {"first_day": "2027-01-12"})[0]
+    _, statuses = beside("a backdated schedule", backdate, 204, report, every=1)
+    assert set(statuses) == {201}
+    [[days]] = select("select count(distinct (teacher_id, day)) from leave_day where school_id = 1")
+    assert select("select count(*) from absence where school_id = 1") == [[7 * days]]
+
+
 with district.serving(sys.argv[1]):
     run_sql(district.HISTORY)
     close_beside_token_changes()
     keyed_close_beside_keyed_confirmations()
     remove_holiday_beside_reports()
+    backdate_schedule_beside_reports()

@@ -39,8 +39,8 @@ def add_person(role, **rest):
     return Person(id, ok(OFFICE, "POST", f"/accounts/{id}/token")["token"])
 
 
-def schedule(periods):
-    return {"periods": [{"period": n, "starts": f"{7 + n:02}:00", "ends": f"{8 + n:02}:00"} for n in periods]}
+def schedule(periods, minutes=55):
+    return {"periods": [{"period": n, "starts": f"{7 + n:02}:00", "ends": f"{7 + n:02}:{minutes}"} for n in periods]}
 
 
 class School:
@@ -73,13 +73,13 @@ def change_account(id, keyed):
 
 
 def beside(change, first_write, *writers):
-    """Starts the writers in turn, two a second, while the change runs. It waits for 3 seconds before
-    its first write, such as "insert on payroll", and for 3 at its commit for each row of that."""
+    """Starts the writers in turn, two a second, while the change runs. It waits for 2 seconds before
+    its first write, such as "insert on payroll", and for 2 at its commit for each row of that."""
     sql(f"""create sequence tries;
         create function begin_slowly() returns trigger language plpgsql
-          as $$begin perform nextval('tries'), pg_sleep(3); return null; end$$;
+          as $$begin perform nextval('tries'), pg_sleep(2); return null; end$$;
         create function end_slowly() returns trigger language plpgsql
-          as $$begin perform pg_sleep(3); return null; end$$;
+          as $$begin perform pg_sleep(2); return null; end$$;
         create trigger begin_slowly before {first_write} execute function begin_slowly();
         create constraint trigger end_slowly after {first_write} initially deferred
           for each row execute function end_slowly()""")
@@ -143,6 +143,14 @@ def remove_holiday_beside_writes(keyed):
     grow_leave(school, remove, "delete on holiday", keyed)
 
 
+def set_schedule_beside_writes(keyed):
+    school = School(f"schedule, {keyed=}")
+    school.work()
+    replace = lambda: ok(OFFICE, "PUT", f"/schools/{school.id}/schedules/2000-01-03", schedule([1, 2, 3], 45), keyed)
+    grow_leave(school, replace, "delete on bell", keyed)
+    assert sql(f"select distinct ends - starts from entry where school_id = {school.id}") == "45"
+
+
 def wait_without_connections():
     """More reports wait for a long change than the server has connections, and hold up nothing else."""
     school = School("waiting")
@@ -172,6 +180,7 @@ def run():
     for last_day, keyed in (("2026-01-05", True), ("2026-02-02", False)):
         close_beside_writes(last_day, keyed)
         remove_holiday_beside_writes(keyed)
+        set_schedule_beside_writes(keyed)
     wait_without_connections()
 
 
