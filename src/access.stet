@@ -45,7 +45,7 @@ pub Substitute is verbs.Caller<Text> {
   }
 }
 
-pub check Secretary { pub id: Int, school_id: Int }
+pub check Secretary { pub id: Int, pub school_id: Int }
 
 pub Secretary is verbs.Caller<Text> {
   checks = ["secretary"]
@@ -151,6 +151,7 @@ pub Schools is row_ids.Table {
 }
 
 pub fn schools() -> sql.Rows<Schools> { Schools.rows().read_only() }
+pub fn schools_to_share() -> sql.Writable<Schools, sql.Everyone> { Schools.rows() }
 pub fn schools_for_office(_: PayOffice) -> sql.Writable<Schools, sql.Everyone> { Schools.rows() }
 
 pub type Holidays {}

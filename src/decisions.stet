@@ -4,15 +4,15 @@ import error
 import json { Json }
 import server/db { Tx }
 import server/http
-import server/verbs { Verbs }
 import ./access { Secretary }
 import ./holidays
 import ./matching { Entry, Status }
 import ./schedules
+import ./turns
 
 pub fn add_routes(edit router: http.Router<Text>) {
-  router.change("POST /entries/confirm", confirm)
-  router.change("POST /entries/reject", reject)
+  turns.add_change(edit router, "POST /entries/confirm", confirm)
+  turns.add_change(edit router, "POST /entries/reject", reject)
 }
 
 // A request decides all of these, or none.
@@ -20,6 +20,7 @@ type Ids = List<Int> where 1 <= it.size <= 500
 data Chosen is Json { entry_ids: Ids }
 
 fn confirm(secretary: Secretary, edit tx: Tx, chosen: Chosen) {
+  turns.share_school(edit tx, secretary.school_id)
   calendar = holidays.load_calendar(edit tx)
   for id in chosen.entry_ids {
     entry = error.found(tx.find<Entry>(access.entries_to_decide(secretary), id))
@@ -59,6 +60,7 @@ fn confirm(secretary: Secretary, edit tx: Tx, chosen: Chosen) {
 }
 
 fn reject(secretary: Secretary, edit tx: Tx, chosen: Chosen) {
+  turns.share_school(edit tx, secretary.school_id)
   for id in chosen.entry_ids { decide(secretary, edit tx, id, :rejected) }
 }
 

@@ -64,6 +64,16 @@ claim before absences.delete(_, _, absence) inside db.change {
 claim before leaves.record(_, _, _, _, _, _) inside db.change { turns.share_leaves returned _ }
 claim before leaves.forget(_, _, _, _) inside db.change { turns.share_leaves returned _ }
 
+// Nor does a write go by a schedule, or decide an entry, without sharing one of the turns that its
+// school's schedule is set in.
+claim before schedules.find_periods(_, school_id, _, _) inside db.change {
+  turns.share_school(_, school_id) returned _ or turns.share_leaves returned _
+}
+
+claim before decisions.decide(secretary, _, _, _) inside db.change {
+  turns.share_school(_, secretary.school_id) returned _
+}
+
 // A new route can't get around those by a statement of its own.
 claim never uses access.entries_to_decide except [decisions.confirm, decisions.decide]
 claim never uses access.own_entries except [timesheets.submit, timesheets.withdraw]
@@ -74,6 +84,8 @@ claim never uses access.absences_to_grow except [leaves.grow]
 claim never uses access.leave_days_to_report except [absences.report, absences.withdraw]
 claim never uses access.holidays_for_office except [holidays.insert, holidays.remove_holiday]
 claim never uses access.excuses_to_grant except [excuses.insert, excuses.remove_excuse]
+claim never uses access.turns_to_share except [turns.share_leaves]
+claim never uses access.schools_to_share except [turns.share_school]
 
 fn add_routes(edit router: http.Router<Text>, long_changes: db.Database) {
   from long_changes
@@ -81,7 +93,7 @@ fn add_routes(edit router: http.Router<Text>, long_changes: db.Database) {
   schools.add_routes(edit router)
   accounts.add_routes(edit router)
   holidays.add_routes(edit router, long_changes)
-  schedules.add_routes(edit router)
+  schedules.add_routes(edit router, long_changes)
   absences.add_routes(edit router)
   timesheets.add_routes(edit router)
   decisions.add_routes(edit router)

@@ -4,7 +4,7 @@ import error
 import json { Json }
 import sql { Row }
 import time { Date, TimeOfDay }
-import server/db { Tx }
+import server/db { Db, Tx }
 import server/http
 import server/verbs { Verbs }
 import ./access { PayOffice, User }
@@ -13,10 +13,12 @@ import ./leaves
 import ./schools
 import ./turns
 
-pub fn add_routes(edit router: http.Router<Text>) {
-  router.with(turns.route_options, group => {
-    group.change("PUT /schools/:school_id/schedules/:first_day", set_schedule)
-  })
+pub fn add_routes(edit router: http.Router<Text>, long_changes: db.Database) {
+  from long_changes
+
+  router.with(turns.route_options, group => group.writes(schedule_route.planned, call => {
+    with Db = long_changes { turns.run_change(call, set_schedule) }
+  }))
 
   router.query("GET /schools/:school_id/schedules/:day", show_schedule)
 }
@@ -103,6 +105,11 @@ fn Schedule.is_in_order(self) -> Bool {
     and every i in 1..@periods.size { @periods[i - 1].ends <= @periods[i].starts }
 }
 
+data ScheduleInputs { school_id: Int, first_day: Day, new: Schedule }
+
+const schedule_route: turns.Route<PayOffice, ScheduleInputs> =
+  "PUT /schools/:school_id/schedules/:first_day"
+
 fn set_schedule(office: PayOffice, edit tx: Tx, school_id: Int, first_day: Day, new: Schedule) {
   schools.check_exists(edit tx, school_id)
   if new.periods.is_empty() or not new.is_in_order() {
@@ -113,6 +120,7 @@ fn set_schedule(office: PayOffice, edit tx: Tx, school_id: Int, first_day: Day, 
     fail error.bad_request("Give each period a different number.")
   }
 
+  turns.take_school(office, edit tx, school_id)
   bells = access.bells_for_office(office)
   tx.execute("delete from {bells} where school_id = {school_id} and first_day = {first_day}")
   for each in new.periods {

@@ -12,9 +12,10 @@ import ./holidays
 import ./inputs { Day, DayFilter, Paging, Periods }
 import ./matching { Status }
 import ./schedules
+import ./turns
 
 pub fn add_routes(edit router: http.Router<Text>) {
-  router.change("POST /timesheets", submit)
+  turns.add_change(edit router, "POST /timesheets", submit)
   router.read("GET /entries", list_entries)
   router.change("DELETE /entries/:id", withdraw)
 }
@@ -41,6 +42,7 @@ fn submit(substitute: Substitute, edit tx: Tx, new: Timesheet) -> Created<Submit
     fail error.conflict("There's no school then.", code: "no_school")
   }
 
+  turns.share_school(edit tx, school_id)
   var entries = List<Listed>()
   for bell in schedules.find_periods(edit tx, school_id, [new.day], new.periods)[0] {
     entries.append(tx.execute_all<Listed>("""

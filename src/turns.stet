@@ -39,6 +39,18 @@ pub fn share_leaves(edit tx: Tx) {
   if free is none { fail Busy {} }
 }
 
+// Waits for the school's timesheets and decisions that are under way, and holds up any others.
+pub fn take_school(office: PayOffice, edit tx: Tx, id: Int) {
+  tx.must_change("update {access.schools_for_office(office)} set name = name where id = {id}")
+}
+
+// The school has to exist.
+pub fn share_school(edit tx: Tx, id: Int) {
+  free =
+    tx.one<Int>("select id from {access.schools_to_share()} where id = {id} for share skip locked")
+  if free is none { fail Busy {} }
+}
+
 // ## Routes
 // `router.change` can't choose its database or start again, so these are the parts that it has.
 
