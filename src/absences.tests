@@ -47,6 +47,9 @@ test "only the teacher or the pay office reports or withdraws an absence" {
       expect other.client.post("/absences", body).status() == 403
     }
 
+    // The wrong role is refused before its body is read.
+    expect ann.client.post("/absences", body + " ".repeat(70_000)).status() == 403
+
     id = office().post("/absences", body).int_at("absences.0.id")
     expect oak.secretary.client.get("/absences").int_at("items.size") == 6
     expect una.client.get("/absences").int_at("items.size") == 0

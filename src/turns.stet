@@ -52,7 +52,8 @@ pub fn share_school(edit tx: Tx, id: Int) {
 }
 
 // ## Routes
-// `router.change` can't choose its database or start again, so these are the parts that it has.
+// `router.change` can't choose its database or start again, so these take its place. They don't
+// call a caller's `enter`, which none of ours has.
 
 // A method and a path, as in "POST /payrolls". W may call it, and A's fields are its inputs.
 pub type Route<W: Caller<Text>, A> { pub readonly planned: read http.Planned<http.Writes, W.By> }
@@ -93,14 +94,25 @@ pub inline fn add_change<W: Caller<Text>, A: record of Input, O: row_ids.Searcha
 ) {
   from handler
 
-  router.with(route_options, group => group.writes(route.planned, call => {
-    // Only the route's time limit ends the wait.
-    var retries = backoff.Backoff.new(Int.max_value(), first_delay: 10ms, max_delay: 1s)
-    loop {
-      return run_change<W, A, O, Busy>(call, handler) catch Busy(_) {
-        if not retries.wait() { fail error.unavailable() }
-        continue
-      }
+  router.with(
+    route_options,
+    group => group.writes(
+      route.planned,
+      call => wait_for_turn(() => run_change<W, A, O, Busy>(call, handler)),
+      before_body: call => {
+        _ = W.Tx.by_itself(tx => W.admit(call.verified(), call.inputs<W.Given>(), edit tx))
+      },
+    ),
+  )
+}
+
+// Only the route's time limit ends the wait.
+inline fn wait_for_turn(change: fn() -> http.Response fails Busy | error.Error) -> http.Response {
+  var retries = backoff.Backoff.new(Int.max_value(), first_delay: 10ms, max_delay: 1s)
+  loop {
+    return change() catch Busy(_) {
+      if not retries.wait() { fail error.unavailable() }
+      continue
     }
-  }))
+  }
 }
