@@ -2,10 +2,7 @@
 
 ## Open questions
 
-1. **Should a payroll that's already closed show a corrected name?** It doesn't. An account goes by
-   its new name in reports "from then on", but a closed payroll never changes (rule 6). So it keeps
-   the names that it was closed with, even a misspelt one, and its ids lead to the current ones.
-2. **Should a filter with an empty value be refused?** It isn't, since its route takes that name
+1. **Should a filter with an empty value be refused?** It isn't, since its route takes that name
    (rule 17). `GET /pay-lines?substitute_id=` means no filter, as `after=` means the first page.
 
 ## Rules that must always hold
@@ -16,7 +13,7 @@
    secretary confirmed it.
 4. A long-term run earns the higher rate from its first day, and school holidays never break it.
 5. After each close, I've been paid exactly what I've earned so far, however late my timesheets were.
-6. A closed payroll never changes, even when a name in it is corrected.
+6. A closed payroll never changes. It keeps the names that it was closed with, even a misspelt one.
 7. Only the pay office and I can see my pay, and a secretary decides only for their own school.
 8. When a paid entry is rejected and stays so, the next close lists it.
 9. If a teacher's report was accepted, every period of it that's held is absent, whether the holidays
@@ -30,6 +27,10 @@
 15. Correcting a name never changes what anyone is paid.
 16. Only the pay office can change a name.
 17. A request never succeeds with a name in its query ignored, except at `/healthz`.
+18. A close or a holiday's removal succeeds the first time it's sent, while people report, claim,
+    confirm or change tokens at one write a second, with idempotency keys or without. So do those writes.
+19. Whatever overlaps it, a close pays exactly what's owed, once.
+20. A revoked or replaced token stops working by the time that's answered.
 
 ## Other rules
 
@@ -64,6 +65,11 @@
   list of a substitute's runs, if that work is theirs.
 - A close's last day is after the previous close's. Neither it nor a timesheet's day may be later than
   today, in UTC.
+- A close pays what was owed at one moment, just after it's sent. Later changes go to the next close.
+  Its `closed_at` is when it began to be saved, which may be many seconds after that moment.
+- Reports and withdrawals of absences wait while a holiday's removal or a schedule is adding to leaves.
+  A school's timesheets and decisions wait while its schedule is being set. They wait up to ten minutes.
+- A request that was let in before its token was revoked goes on to its end.
 - A teacher or a secretary belongs to one school. Someone who moves gets a new account, and a run
   doesn't carry over to it.
 - An absence, a timesheet or a confirmation may come after its day is closed. The absence may come

@@ -54,6 +54,9 @@ brought. So stop it before you add one. It won't start after the `create_excuse`
 Payrolls that were closed before reports had names gain them in the `name_older_payrolls` migration,
 and keep those. A build from before then can't close a payroll once it has run, and won't start again.
 
+Stop any older build before the `add_leaves_turn` migration. It wouldn't wait for a holiday's removal or
+a schedule, so a leave could miss a period, or an entry its new times. It won't start afterward.
+
 ## Routes
 
 | Route | Who | What |
@@ -132,6 +135,9 @@ claimed and confirmed.
 - Before withdrawing an absence, or adding a holiday or an excuse, it looks for confirmed work and
   finds none.
 - Before withdrawing an absence, it also calls the code that takes that date out of the teacher's leaves.
+- Before changing a teacher's leaves or deciding an entry, and before finding the periods for a report
+  or a timesheet, it calls the code that checks that no change to the calendar is in its way. That those
+  changes take the same locks, and that the locks keep them apart, is only tested.
 
 Those proofs cover the one function that makes each change, so a statement elsewhere could skip the
 checks. main.stet limits which code may use access.stet's present ways to write entries, absences,
@@ -171,22 +177,24 @@ The order of the rows that runs are found in is checked on every close and every
 - That a leave has every period that's held on its dates, and that a withdrawn one doesn't come back,
   over generated changes to holidays and schedules.
 - Races: a confirmation with another, a close, a holiday, an excuse, a schedule or a withdrawal; a
-  schedule with a timesheet, a report or a withdrawal; a holiday's removal with another or with a
-  report; and a close with another, a rejection or a rename. Another test crashes the server during a
-  close.
+  schedule with a timesheet, a report or a withdrawal; a holiday's removal with another, a schedule, a
+  report or a withdrawal; and a close with another, its own repeat, a rejection or a rename. Another
+  test crashes the server during a close.
+- That a close, a holiday's removal and a schedule each succeed at their first try, as do the reports,
+  timesheets, decisions and token changes beside them, with idempotency keys and without.
+  test/overlaps.py slows them down in a small district, and slow/long-changes.py uses the large one.
 - That each route reads or refuses every name in its query.
 - Who may see and do what, on every route. No reply to a teacher, a secretary or another substitute
   changes with a substitute's pay lines. But the rates are public, so whoever may see someone's
   entries can work out roughly what they earn.
 
 A close reads the district's whole history. With 5,000 teachers and three years of it (1.2 million
-absent periods), one takes 13 to 30 seconds and about 100 MB. slow/large-district.py measures that.
+absent periods), one takes 10 to 35 seconds and about 100 MB. slow/large-district.py measures that.
 With ten years, it takes 30 seconds or more. Removing a year's holiday from 250 teachers' leaves, which
-adds 390,000 absent periods, takes about 7 seconds. Listing a substitute's runs takes about 10 ms, and
+adds 390,000 absent periods, takes 7 to 17 seconds. Listing a substitute's runs takes about 10 ms, and
 0.3 seconds for 5,000 of them with 9,500 excuses. A report of 400,000 periods takes about 300 MB if
 each has a name of 200 ASCII characters, and 1.1 GB if those take four bytes each.
 
-Until a close ends, Postgres keeps the read locks of each write that overlaps it. At its default
-`max_pred_locks_per_transaction`, a thousand or two such writes can use up the room for them. Some
-then get a 503, as the close itself may. They change nothing, and can be sent again. On a slow machine,
-that can fail slow/large-district.py, whose secretaries never stop writing.
+A close holds up no write but another close. While a holiday is being removed or a schedule set, absence
+reports and withdrawals wait for it, and a schedule also holds up its own school's timesheets and
+decisions. src/turns.stet says how. Each of those requests may take up to ten minutes.
