@@ -143,15 +143,27 @@ const names_in_use: [Str] = [
 ]
 
 // Nothing can be "!", so a route that reads the name refuses it too. One that succeeds ignored it.
-test "no route ignores a name in its query" (drawn: Text) {
+test "no route ignores a name in its query" {
   set_time_limit(5m)
   with_rates(() => {
     for request in valid_requests() {
       before = test_db.read_rows()
       for name in names_in_use { expect is_refused_for(request.send("{name}=!"), name) }
-      expect request.send("{drawn.percent_encode()}=!").status() == 400
       expect test_db.read_rows() == before
       expect request.send().status() is 200 | 201 | 204
     }
+  })
+}
+
+test "nor does any ignore a generated name" (name: Text) {
+  set_time_limit(5m)
+  with_rates(() => {
+    requests = valid_requests()
+    before = test_db.read_rows()
+    for request in requests {
+      expect request.send("{name.percent_encode()}=!").status() == 400
+    }
+
+    expect test_db.read_rows() == before
   })
 }
