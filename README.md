@@ -85,14 +85,15 @@ a schedule, so a leave could miss a period, or an entry its new times. It won't 
 Lists, apart from the rates and runs, take `limit` and `after` (the last page's `next`). Absences,
 entries and pay lines also take `first_day` and `last_day`. A write may have an `idempotency-key` header.
 A query or a body with a name that its route doesn't take gets a 400, `unknown_name`, whose `field` is
-that name. Only `/healthz` ignores its query.
+that name. Only `/healthz` ignores its query. A filter with an empty value, such as `?substitute_id=`,
+means no filter.
 
 A report has `totals` by substitute, `pay_lines` for its own days, `back_pay` for earlier ones, and the
 `uncovered` and `unsupported` periods. An unsupported period's `reason` is `unconfirmed`,
 `no_absence`, `excused`, `period_taken`, `two_places`, `no_school` or `rejected`.
 
 Each total has a `substitute_name`, each uncovered period a `teacher_name`, and each unsupported period
-both. A preview or a close has the current names, and a closed payroll keeps those it was closed with.
+both.
 
 Runs come in order of `first_day` and then `teacher_id`. Each has:
 - `teacher_id` and `school_id`.
@@ -194,7 +195,3 @@ With ten years, it takes 30 seconds or more. Removing a year's holiday from 250 
 adds 390,000 absent periods, takes 7 to 17 seconds. Listing a substitute's runs takes about 10 ms, and
 0.3 seconds for 5,000 of them with 9,500 excuses. A report of 400,000 periods takes about 300 MB if
 each has a name of 200 ASCII characters, and 1.1 GB if those take four bytes each.
-
-A close holds up no write but another close. While a holiday is being removed or a schedule set, absence
-reports and withdrawals wait for it, and a schedule also holds up its own school's timesheets and
-decisions. src/turns.stet says how. Each of those requests may take up to ten minutes.
