@@ -1,15 +1,18 @@
 // Goes behind the handlers' backs, as a faulty route or another program would.
+import error
 import keys
 import sql { Statement }
 import server/scenarios
 import server/test_db
 import ./district {
-  Person, add_elm, add_oak, add_person, claim_periods, close_payroll, declare_holiday, with_rates,
-  work,
+  Person, add_elm, add_oak, add_person, claim_periods, close_payroll, declare_holiday, office,
+  with_rates, with_server, work,
 }
 
 with scenarios
 with Keys, keys.KeyChecks = district.fake_keys()
+
+const friday: Str = "2027-02-12"
 
 // Sends these in one transaction, and returns why the database refused it, if it did.
 fn refusal_of(statements: [Statement]) -> Text? {
@@ -146,10 +149,70 @@ test "a payroll has a name for everyone in it" {
   })
 }
 
+test "the database itself refuses any change to a closed payroll" {
+  with_rates(() => {
+    (oak, ann) = (add_oak(), add_person("ann", :substitute))
+    expect close_payroll("2027-01-29").int_at("payroll.id") == 1  // This one has no rows.
+    _ = work(ann, oak, "2027-02-01", [1])
+    _ = oak.teacher.report("2027-02-01", [2])
+    _ = claim_periods(ann, oak.teacher, "2027-02-01", [3])
+    closed = close_payroll("2027-02-05")
+
+    additions: List<sql.Statement> = [
+      "insert into pay_line values (2, 1, '2027-02-02', false, 60, 1, 0, 1, 0, 1)",
+      "insert into uncovered_period values (2, 1, 1, '2027-02-02', 1)",
+      "insert into unsupported_period values (2, 99, 1, 1, 1, '2027-02-02', 1, 'rejected')",
+      "insert into payroll_name values (2, 1, 'admin')",
+    ]
+    changes: List<sql.Statement> = [
+      "update payroll set last_day = last_day - 1",
+      "delete from payroll where id = 1",
+      "update pay_line set minutes = 1",
+      "delete from pay_line",
+      "update uncovered_period set period = 6",
+      "delete from uncovered_period",
+      "update unsupported_period set period = 6",
+      "delete from unsupported_period",
+      "update payroll_name set name = 'eve'",
+      "delete from payroll_name",
+    ]
+    with db.Pool = db.new_pool(), db.Db = test_db.of_scene() {
+      for addition in additions {
+        expect db.execute(addition) fails error.Error { cause: :foreign_key(_), .. }
+      }
+
+      for change in changes {
+        expect db.execute(change) fails error.Error { status: 500, .. }
+      }
+    }
+
+    expect office().get("/payrolls/2").body == closed.body
+  })
+}
+
 // ## Confirmed work
 
 fn confirmation(entry_id: Int, by: Int?) -> Statement {
   "update entry set status = 'confirmed', decided_by = {by} where id = {entry_id}"
+}
+
+test "the database itself refuses a period paid twice, or a substitute in two places" {
+  with_server(() => {
+    (oak, elm) = (add_oak(), add_elm())
+    (ann, bo) = (add_person("ann", :substitute), add_person("bo", :substitute))
+    expect oak.secretary.confirm(claim_periods(ann, oak.teacher, friday, [3])).status() == 204
+    rivals = [
+      (oak.secretary, claim_periods(bo, oak.teacher, friday, [3])[0]),
+      (elm.secretary, claim_periods(ann, elm.teacher, friday, [1])[0]),
+    ]
+    with db.Pool = db.new_pool(), db.Db = test_db.of_scene() {
+      for (secretary, id) in rivals {
+        expect db.execute(
+          "update entry set status = 'confirmed', decided_by = {secretary.id} where id = {id}"
+        ) fails error.Error { status: 409, cause: :duplicate(_), .. }
+      }
+    }
+  })
 }
 
 test "an entry is only confirmed in the name of its school's secretary" {

@@ -95,6 +95,8 @@ pub fn add_oak() -> Campus {
   ])
 }
 
+pub const all_day: [Int] = [1, 2, 3, 4, 5, 6]
+
 // Elm has three periods of 90 minutes. The first overlaps Oak's second and third, and the second
 // starts as Oak's third ends.
 pub fn add_elm() -> Campus {
@@ -204,3 +206,9 @@ pub fn lines_in(reply: Reply, list: Str) -> List<(Int, Int, Int)> {
   json.decode<List<PayLine>>(reply.json_at("report.{list}"))
     .map(line => { (line.substitute_id, Int(line.day.day), line.cents / 100) })
 }
+
+pub fn confirmed_count() -> Int {
+  test_db.rows("select id from entry where status = 'confirmed'").size
+}
+
+pub fn total_paid() -> List<List<Text?>> { test_db.rows("select sum(cents) from pay_line") }

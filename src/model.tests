@@ -1,5 +1,5 @@
 // A slow, plain district, written from NOTES.md. It shares no code with the service, which
-// pay_lines.tests compares with it. Day 1 is Monday 2027-02-01.
+// histories.tests compares with it. Day 1 is Monday 2027-02-01.
 import json { Json }
 import time { Date }
 

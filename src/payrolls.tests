@@ -1,17 +1,13 @@
 import keys
-import tasks
-import server/db
 import server/scenarios
 import server/test_db
 import ./district {
-  add_elm, add_oak, add_person, claim_periods, close_payroll, declare_holiday, lines_in, office,
-  put_rates, with_rates, with_server, work,
+  add_elm, add_oak, add_person, all_day, close_payroll, declare_holiday, lines_in, office,
+  put_rates, total_paid, with_rates, with_server, work,
 }
 
 with scenarios
 with Keys, keys.KeyChecks = district.fake_keys()
-
-const all_day: [Int] = [1, 2, 3, 4, 5, 6]
 
 test "two substitutes share an absence, and one makes a full day across schools" {
   with_rates(() => {
@@ -123,68 +119,6 @@ test "only the pay office and the substitute see a pay line" {
       expect other.client.get("/payrolls/{id}").status() == 403
       expect other.client.get("/payrolls/preview?last_day=2027-02-12").status() == 403
     }
-  })
-}
-
-fn total_paid() -> List<List<Text?>> { test_db.rows("select sum(cents) from pay_line") }
-
-test "the database itself refuses any change to a closed payroll" {
-  with_rates(() => {
-    (oak, ann) = (add_oak(), add_person("ann", :substitute))
-    expect close_payroll("2027-01-29").int_at("payroll.id") == 1  // This one has no rows.
-    _ = work(ann, oak, "2027-02-01", [1])
-    _ = oak.teacher.report("2027-02-01", [2])
-    _ = claim_periods(ann, oak.teacher, "2027-02-01", [3])
-    closed = close_payroll("2027-02-05")
-
-    additions: List<sql.Statement> = [
-      "insert into pay_line values (2, 1, '2027-02-02', false, 60, 1, 0, 1, 0, 1)",
-      "insert into uncovered_period values (2, 1, 1, '2027-02-02', 1)",
-      "insert into unsupported_period values (2, 99, 1, 1, 1, '2027-02-02', 1, 'rejected')",
-      "insert into payroll_name values (2, 1, 'admin')",
-    ]
-    changes: List<sql.Statement> = [
-      "update payroll set last_day = last_day - 1",
-      "delete from payroll where id = 1",
-      "update pay_line set minutes = 1",
-      "delete from pay_line",
-      "update uncovered_period set period = 6",
-      "delete from uncovered_period",
-      "update unsupported_period set period = 6",
-      "delete from unsupported_period",
-      "update payroll_name set name = 'eve'",
-      "delete from payroll_name",
-    ]
-    with db.Pool = db.new_pool(), db.Db = test_db.of_scene() {
-      for addition in additions {
-        expect db.execute(addition) fails error.Error { cause: :foreign_key(_), .. }
-      }
-
-      for change in changes {
-        expect db.execute(change) fails error.Error { status: 500, .. }
-      }
-    }
-
-    expect office().get("/payrolls/2").body == closed.body
-  })
-}
-
-test "two closes and a late confirmation at once pay each day exactly once" {
-  with_rates(() => {
-    (oak, ann) = (add_oak(), add_person("ann", :substitute))
-    for day in ["2027-02-01", "2027-02-03"] { _ = work(ann, oak, day, all_day) }
-    _ = oak.teacher.report("2027-02-02", all_day)
-    late = claim_periods(ann, oak.teacher, "2027-02-02", all_day)
-    statuses = tasks.map_index(3, i => match i {
-      0 => oak.secretary.confirm(late).status()
-      1 => close_payroll("2027-02-12").status()
-      else => close_payroll("2027-02-05").status()
-    })
-
-    // The earlier close is refused if the later one gets in first.
-    expect statuses[..2] == [204, 201] and statuses[2] is 201 | 409
-    expect close_payroll("2027-02-19").status() == 201
-    expect total_paid() == [["45000"]]
   })
 }
 

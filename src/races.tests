@@ -1,12 +1,13 @@
-// Pairs of requests where each checks what the other changes, sent at once and in many orders.
+// Requests where each checks what another changes, sent at once. `race` tries them in many orders.
 import keys
 import sql
 import tasks
 import server/scenarios { Reply }
 import server/test_db
 import ./district {
-  add_ash, add_elm, add_oak, add_person, ash_times, claim_periods, close_payroll, declare_holiday,
-  excuse, hand_in, office, put_schedule, remove_holiday, rename, with_rates, with_server, work,
+  add_ash, add_elm, add_oak, add_person, all_day, ash_times, claim_periods, close_payroll,
+  confirmed_count, declare_holiday, excuse, hand_in, office, put_schedule, remove_holiday, rename,
+  total_paid, with_rates, with_server, work,
 }
 
 with scenarios
@@ -21,7 +22,23 @@ fn race(first: fn() -> Reply, second: concurrent fn() -> Reply) -> (Int, Int) {
 }
 
 fn count(query: Sql) -> Int { test_db.rows(query).size }
-fn confirmed_count() -> Int { count("select id from entry where status = 'confirmed'") }
+
+test "of two colliding confirmations at once, one succeeds" {
+  with_server(() => {
+    (oak, elm) = (add_oak(), add_elm())
+    (ann, bo) = (add_person("ann", :substitute), add_person("bo", :substitute))
+    first = (oak.secretary, claim_periods(ann, oak.teacher, friday, [3]))
+    second = if each(true, false) {
+      (oak.secretary, claim_periods(bo, oak.teacher, friday, [3]))
+    } else {
+      (elm.secretary, claim_periods(ann, elm.teacher, friday, [1]))
+    }
+
+    both = [first, second]
+    statuses = tasks.map_index(2, i => both[i].0.confirm(both[i].1).status())
+    expect statuses.sorted() == [204, 409] and confirmed_count() == 1
+  })
+}
 
 test "a confirmation races a holiday on its day, and one of them wins" {
   set_time_limit(5m)
@@ -214,6 +231,25 @@ test "two closes race, and the later one pays only what the earlier didn't" {
     statuses = race(() => close_payroll(friday), () => close_payroll("2027-02-15"))
     expect statuses is (201 | 409, 201)
     expect test_db.rows("select cents from pay_line") == [["5000"], ["5000"]]
+  })
+}
+
+test "two closes and a late confirmation at once pay each day exactly once" {
+  with_rates(() => {
+    (oak, ann) = (add_oak(), add_person("ann", :substitute))
+    for day in ["2027-02-01", "2027-02-03"] { _ = work(ann, oak, day, all_day) }
+    _ = oak.teacher.report("2027-02-02", all_day)
+    late = claim_periods(ann, oak.teacher, "2027-02-02", all_day)
+    statuses = tasks.map_index(3, i => match i {
+      0 => oak.secretary.confirm(late).status()
+      1 => close_payroll("2027-02-12").status()
+      else => close_payroll("2027-02-05").status()
+    })
+
+    // The earlier close is refused if the later one gets in first.
+    expect statuses[..2] == [204, 201] and statuses[2] is 201 | 409
+    expect close_payroll("2027-02-19").status() == 201
+    expect total_paid() == [["45000"]]
   })
 }
 

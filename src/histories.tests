@@ -1,5 +1,6 @@
 // Runs generated histories through the server and the plain model in model.tests. They have to
 // accept the same requests, and give the same reports.
+import json { Json }
 import keys
 import server/scenarios { Reply }
 import ./district { Campus, Person, add_person, office, with_server }
