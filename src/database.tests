@@ -5,7 +5,7 @@ import sql { Statement }
 import server/scenarios
 import server/test_db
 import ./district {
-  Person, add_elm, add_oak, add_person, claim_periods, close_payroll, declare_holiday, office,
+  Person, add_elm, add_oak, add_person, claim_periods, close_payroll, declare_holiday, read_again,
   with_rates, with_server, work,
 }
 
@@ -186,7 +186,7 @@ test "the database itself refuses any change to a closed payroll" {
       }
     }
 
-    expect office().get("/payrolls/2").body == closed.body
+    expect read_again(closed).body == closed.body
   })
 }
 

@@ -200,11 +200,25 @@ pub fn close_payroll(last_day: Str) -> Reply {
   office().post("/payrolls", json.object().put("last_day", last_day).finish())
 }
 
+pub fn read_again(closed: Reply) -> Reply {
+  office().get("/payrolls/{closed.int_at("payroll.id")}")
+}
+
 // Returns the substitute, the day of the month and the dollars of each line in one of a report's
 // lists.
 pub fn lines_in(reply: Reply, list: Str) -> List<(Int, Int, Int)> {
   json.decode<List<PayLine>>(reply.json_at("report.{list}"))
     .map(line => { (line.substitute_id, Int(line.day.day), line.cents / 100) })
+}
+
+// Returns the entry and the reason of each unsupported period in a report.
+pub fn unsupported_in(closed: Reply) -> List<(Int, Text)> {
+  List.filled_by(closed.int_at("report.unsupported.size"), at => {
+    (
+      closed.int_at("report.unsupported.{at}.entry_id"),
+      closed.text_at("report.unsupported.{at}.reason"),
+    )
+  })
 }
 
 pub fn confirmed_count() -> Int {

@@ -2,7 +2,7 @@ import keys
 import server/scenarios { Reply }
 import ./district {
   add_ash, add_person, claim_periods, close_payroll, declare_holiday, excuse, lines_in, october,
-  office, with_leave, with_server, work_in_october,
+  office, read_again, unsupported_in, with_leave, with_server, work_in_october,
 }
 
 with scenarios
@@ -90,15 +90,6 @@ test "an excuse is refused just when its substitute is confirmed on one of its d
 
 // ## Claims for an excused date
 
-fn reasons_in(closed: Reply) -> List<(Int, Text)> {
-  List.filled_by(closed.int_at("report.unsupported.size"), at => {
-    (
-      closed.int_at("report.unsupported.{at}.entry_id"),
-      closed.text_at("report.unsupported.{at}.reason"),
-    )
-  })
-}
-
 test "an excused date can be claimed, but not confirmed until its excuse is removed" {
   with_leave((ash, ann) => {
     work_in_october(ann, ash, [5])
@@ -113,11 +104,11 @@ test "an excused date can be claimed, but not confirmed until its excuse is remo
 
     closed = close_payroll(october(9))
     expect closed.int_at("report.total_cents") == 100_00
-    expect reasons_in(closed) == [(ids[0], "excused"), (ids[1], "unconfirmed")]
+    expect unsupported_in(closed) == [(ids[0], "excused"), (ids[1], "unconfirmed")]
 
     expect district.remove_excuse(id).status() == 204
     expect ash.secretary.confirm(ids).status() == 204
-    expect office().get("/payrolls/{closed.int_at("payroll.id")}").body == closed.body
+    expect read_again(closed).body == closed.body
   })
 }
 
@@ -132,7 +123,7 @@ test "an entry's other refusals come before its excuse, and that before a missin
 
     expect ids.map(id => ash.secretary.confirm([id]).text_at("code"))
       == ["period_taken", "no_school", "excused", "no_such_period"]
-    expect reasons_in(close_payroll(october(19))) == [
+    expect unsupported_in(close_payroll(october(19))) == [
       (ids[0], "period_taken"),
       (ids[1], "no_school"),
       (ids[2], "excused"),

@@ -3,7 +3,7 @@
 import json { Json }
 import keys
 import server/scenarios { Reply }
-import ./district { Campus, Person, add_person, office, with_server }
+import ./district { Campus, Person, add_person, office, read_again, with_server }
 import ./model {
   Claim, Leave, Line, Model, School, Slot, Substitute, Tariff, Teacher, Timetable, date,
 }
@@ -349,9 +349,7 @@ fn play(steps: [Step]) {
       for substitute in Substitute.all { world.compare_runs(substitute) }
     }
 
-    for closed in world.payrolls {
-      expect office().get("/payrolls/{closed.int_at("payroll.id")}").body == closed.body
-    }
+    for closed in world.payrolls { expect read_again(closed).body == closed.body }
   })
 }
 

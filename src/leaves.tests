@@ -6,7 +6,7 @@ import server/scenarios { Reply }
 import server/test_db
 import ./district {
   Campus, Person, add_ash, add_person, ash_times, claim_periods, close_payroll, declare_holiday,
-  october, office, put_schedule, remove_holiday, with_rates, with_server,
+  october, office, put_schedule, read_again, remove_holiday, with_rates, with_server,
 }
 
 with scenarios
@@ -68,9 +68,7 @@ test "a leave gains a day that's closed, and the closed payrolls don't change" {
     third = close_payroll(october(13))
     expect third.int_at("report.back_pay.size") == 3
     expect [0, 1, 2].map(at => third.int_at("report.back_pay.{at}.cents")) == [50_00, 150_00, 50_00]
-    for closed in [first, second] {
-      expect office().get("/payrolls/{closed.int_at("payroll.id")}").body == closed.body
-    }
+    for closed in [first, second] { expect read_again(closed).body == closed.body }
   })
 }
 

@@ -2,7 +2,7 @@ import keys
 import server/scenarios { Reply }
 import ./district {
   Campus, Person, add_person, add_school, ash_times, claim_periods, close_payroll, october, office,
-  put_schedule, rename, with_rates, work_in_october,
+  put_schedule, read_again, rename, with_rates, work_in_october,
 }
 
 with scenarios
@@ -23,8 +23,6 @@ fn with_people(scene: fn(Campus, Person, Person)) {
 fn preview(last_day: Int) -> Reply {
   office().get("/payrolls/preview?last_day={october(last_day)}")
 }
-
-fn read_again(closed: Reply) -> Reply { office().get("/payrolls/{closed.int_at("payroll.id")}") }
 
 data SentTotal is Json { substitute_id: Int, substitute_name: Text, cents: Int }
 

@@ -3,7 +3,7 @@ import server/scenarios
 import server/test_db
 import ./district {
   add_elm, add_oak, add_person, all_day, close_payroll, declare_holiday, lines_in, office,
-  put_rates, total_paid, with_rates, with_server, work,
+  put_rates, read_again, total_paid, with_rates, with_server, work,
 }
 
 with scenarios
@@ -35,9 +35,7 @@ test "a late timesheet that completes a run brings the back pay, and changes no 
     expect lines_in(second, "pay_lines").is_empty()
     expect lines_in(second, "back_pay") == [(ann.id, 1, 50), (ann.id, 2, 150), (ann.id, 3, 50)]
     expect close_payroll("2027-02-19").int_at("report.total_cents") == 0
-    for closed in [first, second] {
-      expect office().get("/payrolls/{closed.int_at("payroll.id")}").body == closed.body
-    }
+    for closed in [first, second] { expect read_again(closed).body == closed.body }
   })
 }
 

@@ -6,8 +6,8 @@ import server/scenarios { Reply }
 import server/test_db
 import ./district {
   add_ash, add_elm, add_oak, add_person, all_day, ash_times, claim_periods, close_payroll,
-  confirmed_count, declare_holiday, excuse, hand_in, office, put_schedule, remove_holiday, rename,
-  total_paid, with_rates, with_server, work,
+  confirmed_count, declare_holiday, excuse, hand_in, office, put_schedule, read_again,
+  remove_holiday, rename, total_paid, with_rates, with_server, work,
 }
 
 with scenarios
@@ -301,6 +301,6 @@ test "a corrected name races a close, which keeps the one name that it replied w
 
     name = closed.text_at("report.totals.0.substitute_name")
     expect name is "ann" | "anne" and closed.text_at("report.unsupported.0.substitute_name") == name
-    expect office().get("/payrolls/{closed.int_at("payroll.id")}").body == closed.body
+    expect read_again(closed).body == closed.body
   })
 }

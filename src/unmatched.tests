@@ -1,8 +1,8 @@
 import keys
 import server/scenarios { Reply }
 import ./district {
-  add_ash, add_elm, add_oak, add_person, claim_periods, close_payroll, declare_holiday, office,
-  put_schedule, with_rates, work,
+  add_ash, add_elm, add_oak, add_person, claim_periods, close_payroll, declare_holiday,
+  put_schedule, read_again, unsupported_in, with_rates, work,
 }
 
 with scenarios
@@ -12,11 +12,6 @@ const monday: Str = "2027-02-01"
 
 fn uncovered_in(closed: Reply) -> List<Int> {
   json.decode<List<Uncovered>>(closed.json_at("report.uncovered")).map(each => each.period)
-}
-
-fn unsupported_in(closed: Reply) -> List<(Int, Reason)> {
-  periods = json.decode<List<Unsupported>>(closed.json_at("report.unsupported"))
-  periods.map(each => (each.entry_id, each.reason))
 }
 
 test "an uncovered period is listed once, unless it's a holiday or after the close" {
@@ -61,16 +56,16 @@ test "an unsupported period says why, and isn't paid" {
 
     closed = close_payroll("2027-02-05")
     expect unsupported_in(closed) == [
-      (bos[0], :unconfirmed),
-      (bos[1], :rejected),
-      (bos[2], :period_taken),
-      (bos[3], :no_absence),
-      (bos[4], :no_absence),
-      (elsewhere[0], :two_places),
-      (snowed_out[0], :no_school),
+      (bos[0], "unconfirmed"),
+      (bos[1], "rejected"),
+      (bos[2], "period_taken"),
+      (bos[3], "no_absence"),
+      (bos[4], "no_absence"),
+      (elsewhere[0], "two_places"),
+      (snowed_out[0], "no_school"),
     ]
     expect uncovered_in(closed) == [1, 2] and closed.int_at("report.total_cents") == 50_00
-    expect office().get("/payrolls/{closed.int_at("payroll.id")}").body == closed.body
+    expect read_again(closed).body == closed.body
   })
 }
 
@@ -82,7 +77,7 @@ test "an entry is listed until it's settled, and a late absence pays it" {
     expect unsupported_in(close_payroll("2027-02-05")).size == 2
     _ = oak.secretary.reject([ids[1]])
     expect unsupported_in(close_payroll("2027-02-12"))
-      == [(ids[0], :no_absence), (ids[1], :rejected)]
+      == [(ids[0], "no_absence"), (ids[1], "rejected")]
 
     _ = oak.teacher.report(monday, [1])
     closed = close_payroll("2027-02-19")
@@ -96,7 +91,7 @@ test "an entry that's paid and then rejected again is listed as its pay is taken
     _ = ash.teacher.report("2026-10-19", [1])
     ids = claim_periods(add_person("ann", :substitute), ash.teacher, "2026-10-19", [1])
     expect ash.secretary.reject(ids).status() == 204
-    expect unsupported_in(close_payroll("2026-10-20")) == [(ids[0], :rejected)]
+    expect unsupported_in(close_payroll("2026-10-20")) == [(ids[0], "rejected")]
 
     expect ash.secretary.confirm(ids).status() == 204
     expect close_payroll("2026-10-21").int_at("report.total_cents") == 50_00
@@ -104,7 +99,7 @@ test "an entry that's paid and then rejected again is listed as its pay is taken
     expect ash.secretary.reject(ids).status() == 204
     taken_back = close_payroll("2026-10-22")
     expect taken_back.int_at("report.back_pay.0.cents") == -50_00
-    expect unsupported_in(taken_back) == [(ids[0], :rejected)]
+    expect unsupported_in(taken_back) == [(ids[0], "rejected")]
 
     expect ash.secretary.reject(ids).status() == 204
     last = close_payroll("2026-10-23")
@@ -129,7 +124,7 @@ test "a close explains the pay that it takes back, and repeats no rejection" {
 
       if rejects { expect ash.secretary.reject(ids).status() == 204 }
       closed = close_payroll(last_day)
-      is_listed = unsupported_in(closed).has((ids[0], :rejected))
+      is_listed = unsupported_in(closed).has((ids[0], "rejected"))
       if closed.int_at("report.total_cents") < 0 { expect is_listed }
       expect is_listed == (is_confirmed and rejects)
       if rejects { is_confirmed = false }

@@ -11,6 +11,13 @@ import ./main
 with scenarios
 with Keys, keys.KeyChecks = district.fake_keys()
 
+// An older build is known by the migrations that it had. These end just before `count_rejections`,
+// so that build also had no record of leaves, and no excuses.
+const before_rejections_were_counted: [db.Step] = database.Migrations.steps[..31]
+
+// These end just before `create_payroll_name`.
+const before_payrolls_had_names: [db.Step] = database.Migrations.steps[..38]
+
 // Tom was away for period 1 on four days, which Ann claimed. The first payroll listed all four as
 // rejected, and the second paid the first two. Then the second and the third were rejected again.
 const old_rows: [Sql] = [
@@ -46,7 +53,7 @@ const old_rows: [Sql] = [
 ]
 
 fn after_upgrade(scene: fn()) {
-  test_db.run(main.main, database.Migrations.steps[..31], inserts: old_rows, scene)
+  test_db.run(main.main, before_rejections_were_counted, inserts: old_rows, scene)
 }
 
 test "a paid entry's second rejection is listed, whether it came before the upgrade or after" {
@@ -95,7 +102,7 @@ const old_payroll: [Sql] = [
 ]
 
 test "a payroll from before the upgrade has the names that it was closed with" {
-  test_db.run(main.main, database.Migrations.steps[..38], inserts: old_payroll, () => {
+  test_db.run(main.main, before_payrolls_had_names, inserts: old_payroll, () => {
     for id in 2..=5 { expect district.rename(id, "someone else").status() == 200 }
 
     closed = office().get("/payrolls/1")

@@ -2,7 +2,7 @@ import keys
 import server/scenarios
 import ./district {
   Person, add_campus_with_leave, add_person, claim_periods, close_payroll, declare_holiday, excuse,
-  lines_in, october, office, put_rates, remove_excuse, remove_holiday, with_leave, work,
+  lines_in, october, office, put_rates, read_again, remove_excuse, remove_holiday, with_leave, work,
   work_in_october,
 }
 
@@ -54,9 +54,7 @@ test "excusing a closed day joins two runs and brings back pay, which its remova
     expect remove_excuse(id).status() == 204
     expect lines_in(close_payroll(october(13)), "back_pay")
       == [5, 6, 8].map(day => (ann.id, day, -50))
-    for closed in [first, second] {
-      expect office().get("/payrolls/{closed.int_at("payroll.id")}").body == closed.body
-    }
+    for closed in [first, second] { expect read_again(closed).body == closed.body }
   })
 }
 
