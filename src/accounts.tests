@@ -17,6 +17,15 @@ test "only the pay office hands out tokens, and a new or revoked token ends the 
   })
 }
 
+test "revoking the first account's own token leaves ADMIN_TOKEN working" {
+  with_server(() => {
+    own = district.with_token("own", office().post("/accounts/1/token", "").text_at("token"))
+    for client in [own, office()] { expect client.get("/payrolls").status() == 200 }
+    expect office().delete("/accounts/1/token").status() == 204
+    expect own.get("/payrolls").status() == 401 and office().get("/payrolls").status() == 200
+  })
+}
+
 test "teachers and secretaries have a school, and nobody else does" {
   with_server(() => {
     expect add_school("Oak") == 1

@@ -159,6 +159,20 @@ test "a leave skips a short day, and gains it when its period is back" {
   })
 }
 
+test "a short day with nothing to cover breaks a run, until it's excused" {
+  with_rates(() => {
+    (ash, ann) = (add_ash_with_short_day(), add_person("ann", :substitute))
+    _ = ash.teacher.report_leave(october(5), october(8), [2])
+    for day in [5, 6, 8] { cover(ann, ash, day, [2]) }
+    expect close_payroll(october(9)).int_at("report.total_cents") == 150_00
+
+    expect district.excuse(ann, october(7), october(7)).status() == 201
+    closed = close_payroll(october(12))
+    expect district.lines_in(closed, "back_pay") == [5, 6, 8].map(day => (ann.id, day, 25))
+    expect closed.int_at("report.uncovered.size") == 0
+  })
+}
+
 test "a period that's held on none of a report's days is refused, and nothing is kept" {
   with_server(() => {
     (ash, ann) = (add_ash_with_short_day(), add_person("ann", :substitute))

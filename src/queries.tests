@@ -69,6 +69,14 @@ test "a name counts however it's spelled, and wherever it is" {
   })
 }
 
+test "a name is refused before its caller is" {
+  with_server(() => {
+    for client in [scenarios.anonymous(), add_person("ann", :substitute).client] {
+      expect is_refused_for(client.get("/payrolls?x=1"), "x")
+    }
+  })
+}
+
 test "each list takes all of its own names at once" {
   with_server(() => {
     days = "first_day={october(5)}&last_day={october(6)}&"
