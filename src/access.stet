@@ -151,7 +151,6 @@ pub Schools is row_ids.Table {
 }
 
 pub fn schools() -> sql.Rows<Schools> { Schools.rows().read_only() }
-pub fn schools_to_share() -> sql.Writable<Schools, sql.Everyone> { Schools.rows() }
 pub fn schools_for_office(_: PayOffice) -> sql.Writable<Schools, sql.Everyone> { Schools.rows() }
 
 pub type Holidays {}
@@ -354,4 +353,8 @@ pub type Turns {}
 Turns is tables.Shared { name = "turn" }
 
 pub fn turns_to_take(_: PayOffice) -> sql.Writable<Turns, sql.Everyone> { Turns.rows() }
+
+// Any caller's write may have to share a turn, which locks its row, and only writable rows can be
+// locked. Nothing is changed through these two: main.stet lets only those locks use them.
 pub fn turns_to_share() -> sql.Writable<Turns, sql.Everyone> { Turns.rows() }
+pub fn schools_to_share() -> sql.Writable<Schools, sql.Everyone> { Schools.rows() }

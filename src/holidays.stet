@@ -19,9 +19,9 @@ pub fn add_routes(edit router: http.Router<Text>, long_changes: db.Database) {
 
   router.change("POST /holidays", add_holiday)
   router.read("GET /holidays", list_holidays)
-  router.with(turns.route_options, group => group.writes(removal_route.planned, call => {
-    with Db = long_changes { turns.run_change(call, remove_holiday) }
-  }))
+  turns.add_long_change(edit router, "DELETE /holidays/:id", call => {
+    with Db = long_changes { turns.run_long_change(call, remove_holiday) }
+  })
 }
 
 data NewHoliday is Json { first_day: Day, last_day: Day, school_id: Int? = none }
@@ -58,9 +58,6 @@ fn insert(office: PayOffice, edit tx: Tx, new: NewHoliday) -> Holiday {
 fn list_holidays(_: User, paging: Paging) -> Page<Holiday> {
   db.page<Holiday>(access.holidays(), "first_day, id", paging.page())
 }
-
-data RemovalInputs { id: Int }
-const removal_route: turns.Route<PayOffice, RemovalInputs> = "DELETE /holidays/:id"
 
 fn remove_holiday(office: PayOffice, edit tx: Tx, id: Int) {
   removed = error.found(

@@ -21,7 +21,10 @@ pub fn add_routes(edit router: http.Router<Text>, long_changes: db.Database) {
 
   // A close reads the whole district's history.
   router.with(http.Options { time_limit: 10m, cpu: 10s, memory: 1 << 30 }, group => {
-    group.writes(close_route.planned, call => with Db = long_changes { close(call) })
+    turns.add_long_change(edit group, "POST /payrolls", call => {
+      with Db = long_changes { turns.run_drafted_change(call, draft_close, save) }
+    })
+
     group.query("GET /payrolls/preview", preview)
     group.query("GET /payrolls/:id", show_payroll)
   })
@@ -171,26 +174,12 @@ fn preview(office: PayOffice, edit tx: Tx, wanted: Previewed) -> Report {
   Draft(office, edit tx, wanted.last_day).report()
 }
 
-data CloseInputs { closing: Closing }
-const close_route: turns.Route<PayOffice, CloseInputs> = "POST /payrolls"
-
-data NeedsDraft { last_day: Date }
-
-// A close pays what was owed when it was drafted, and leaves later changes to the next one. It's
-// tried with no draft first, so that a repeat or a refusal doesn't wait for one.
-fn close(call: http.Call<PayOffice>) -> http.Response {
-  var draft: Draft? = none
-  loop {
-    return turns.run_change(call, (office: PayOffice, edit tx: Tx, closing: Closing) => {
-      save(office, edit tx, closing, draft)
-    }) catch NeedsDraft(needed) {
-      draft = db.snapshot(tx => Draft(call.verified(), edit tx, needed.last_day))
-      continue
-    }
-  }
+// A close pays what was owed when it was drafted, and leaves later changes to the next one.
+fn draft_close(office: PayOffice, edit tx: Tx, closing: Closing) -> Draft {
+  Draft(office, edit tx, closing.last_day)
 }
 
-fn save(office: PayOffice, edit tx: Tx, closing: Closing, drafted: Draft?) -> Created<Closed> {
+fn save(office: PayOffice, edit tx: Tx, drafted: Draft?, closing: Closing) -> Created<Closed> {
   inputs.check_not_future(closing.last_day)
   turns.take_payrolls(office, edit tx)
   closed_through = last_closed_day(office, edit tx)
@@ -199,7 +188,7 @@ fn save(office: PayOffice, edit tx: Tx, closing: Closing, drafted: Draft?) -> Cr
   // A draft from before the latest payroll would pay that one's lines again.
   report = match drafted {
     some(draft) if draft.closed_through == closed_through => draft.report()
-    else => fail NeedsDraft { last_day: closing.last_day }
+    else => fail turns.NeedsDraft {}
   }
 
   payroll = row.required(tx.execute_one<Payroll>("""

@@ -16,9 +16,9 @@ import ./turns
 pub fn add_routes(edit router: http.Router<Text>, long_changes: db.Database) {
   from long_changes
 
-  router.with(turns.route_options, group => group.writes(schedule_route.planned, call => {
-    with Db = long_changes { turns.run_change(call, set_schedule) }
-  }))
+  turns.add_long_change(edit router, "PUT /schools/:school_id/schedules/:first_day", call => {
+    with Db = long_changes { turns.run_long_change(call, set_schedule) }
+  })
 
   router.query("GET /schools/:school_id/schedules/:day", show_schedule)
 }
@@ -104,11 +104,6 @@ fn Schedule.is_in_order(self) -> Bool {
   @periods.all(each => each.starts < each.ends)
     and every i in 1..@periods.size { @periods[i - 1].ends <= @periods[i].starts }
 }
-
-data ScheduleInputs { school_id: Int, first_day: Day, new: Schedule }
-
-const schedule_route: turns.Route<PayOffice, ScheduleInputs> =
-  "PUT /schools/:school_id/schedules/:first_day"
 
 fn set_schedule(office: PayOffice, edit tx: Tx, school_id: Int, first_day: Day, new: Schedule) {
   schools.check_exists(edit tx, school_id)
