@@ -13,7 +13,7 @@ import server/row
 import server/row_ids
 import server/tables
 import server/verbs
-import ./matching { Entry }
+import ./conflicts { Entry }
 
 // ## Callers
 

@@ -6,7 +6,7 @@ import server/db { Tx }
 import server/http
 import ./access { Secretary }
 import ./holidays
-import ./matching { Entry, Status }
+import ./conflicts { Entry, Status }
 import ./schedules
 import ./turns
 
@@ -36,7 +36,7 @@ fn confirm(secretary: Secretary, edit tx: Tx, chosen: Chosen) {
       )
     }
 
-    match matching.conflict(entry, access.confirmed_near(edit tx, entry)) {
+    match conflicts.conflict(entry, access.confirmed_near(edit tx, entry)) {
       some(:period_taken) => fail error.conflict(
         "Entry {id} is for a period that another substitute is confirmed for.",
         code: "period_taken",

@@ -16,7 +16,7 @@ import ./decisions
 import ./excuses
 import ./holidays
 import ./leaves
-import ./matching
+import ./conflicts
 import ./payrolls
 import ./queries
 import ./rate_history
@@ -30,7 +30,7 @@ import ./work_history
 // the confirmed ones that it read, that its substitute isn't excused that day, and that its school
 // is open then and has that period.
 claim before decisions.decide(_, _, id, status) inside db.change {
-  status != :confirmed or any matching.conflict(entry, others) returned none {
+  status != :confirmed or any conflicts.conflict(entry, others) returned none {
     entry.id == id
       and access.confirmed_near(_, entry) returned others
       and access.is_excused(_, entry.substitute_id, entry.day) returned false

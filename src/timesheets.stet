@@ -10,7 +10,7 @@ import server/verbs { Verbs }
 import ./access { Substitute, User }
 import ./holidays
 import ./inputs { Day, DayFilter, Paging, Periods }
-import ./matching { Status }
+import ./conflicts { Status }
 import ./schedules
 import ./turns
 

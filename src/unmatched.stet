@@ -8,7 +8,7 @@ import server/row_ids
 import ./access { PayOffice }
 import ./calendar { Calendar }
 import ./holidays
-import ./matching { Conflict, Entry, Status }
+import ./conflicts { Conflict, Entry, Status }
 import ./schedules { History }
 
 pub data Uncovered { teacher_id: Int, school_id: Int, day: Date, period: Int }
@@ -127,7 +127,7 @@ pub fn unsupported(office: PayOffice, edit tx: Tx, last_day: Date) -> List<Unsup
         reason: reason(
           entry.status,
           is_taught(calendar, history, entry.school_id, entry.day, entry.period),
-          matching.conflict(entry, confirmed),
+          conflicts.conflict(entry, confirmed),
           each.is_excused,
           each.is_reported,
         ),
