@@ -5,8 +5,8 @@ import json { Json }
 import server/db { Tx }
 import server/http
 import ./access { Secretary }
-import ./holidays
 import ./conflicts { Entry, Status }
+import ./holidays
 import ./schedules
 import ./turns
 

@@ -11,12 +11,13 @@ import server/http
 import ./absences
 import ./access { Role }
 import ./accounts
+import ./conflicts
 import ./database
 import ./decisions
 import ./excuses
 import ./holidays
 import ./leaves
-import ./conflicts
+import ./pay_lines
 import ./payrolls
 import ./queries
 import ./rate_history
@@ -100,6 +101,7 @@ fn add_routes(edit router: http.Router<Text>, long_changes: db.Database) {
   excuses.add_routes(edit router)
   rate_history.add_routes(edit router)
   payrolls.add_routes(edit router, long_changes)
+  pay_lines.add_routes(edit router)
   work_history.add_routes(edit router)
   router.health("/healthz", () => true)
 }

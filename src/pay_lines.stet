@@ -1,16 +1,20 @@
-// Matches confirmed entries to absences, and works out everyone's lines for a close.
-import error
+// What each substitute is paid for each date: the lines that a close owes, and the list of those
+// that have been paid.
 import json { Json }
 import sql { Row }
 import time { Date }
-import server/db { Tx }
-import ./access { PayOffice, Work }
+import server/db { Page, Tx }
+import server/http
+import server/verbs { Verbs }
+import ./access { PayOffice, User }
 import ./excuses
 import ./holidays
+import ./inputs { DayFilter, Paging }
+import ./matching
 import ./rate_history
-import ./rates { Dated, DayMinutes }
-import ./runs { Cover }
 import ./settlement
+
+pub fn add_routes(edit router: http.Router<Text>) { router.read("GET /pay-lines", list_pay_lines) }
 
 // One substitute's pay for one date. `cents` is what to pay now, and is negative to take some back.
 pub data PayLine {
@@ -40,7 +44,7 @@ pub fn due(office: PayOffice, edit tx: Tx, closed_through: Date?, last_day: Date
   var lines = List<PayLine>()
   for substitute_id in substitute_ids {
     work = access.work_for_office(office, substitute_id)
-    covers = load_covers(work, edit tx, history, last_day)
+    covers = matching.load_covers(work, edit tx, history, last_day)
     excused = excuses.load(work, edit tx, history)
     paid = paid_so_far(office, edit tx, substitute_id)
     for day_number, line in settlement.lines_due(calendar, excused, covers, paid) {
@@ -62,59 +66,6 @@ pub fn due(office: PayOffice, edit tx: Tx, closed_through: Date?, last_day: Date
   lines.sorted_by(line => (line.substitute_id, line.day))
 }
 
-// Returns the work that's to be paid up to `last_day`, by teacher and then by date.
-pub fn load_covers(work: Work, edit tx: Tx, history: [Dated], last_day: Date) -> List<Cover> {
-  covers_of(matched(work, edit tx, last_day), history)
-}
-
-data Matched is Row { teacher_id: Int, school_id: Int, day: Date, minutes: DayMinutes }
-
-// A period is paid only if the teacher, the substitute and the secretary all agree on it.
-fn matched(work: Work, edit tx: Tx, last_day: Date) -> List<Matched> {
-  tx.all<Matched>("""
-    select teacher_id, entry.school_id, day, sum(ends - starts) as minutes
-    from {work.entries()} join {access.absences_to_match(work)} using (teacher_id, day, period)
-    where status = 'confirmed' and day <= {last_day}
-    group by teacher_id, entry.school_id, day
-    order by teacher_id, day
-    """)
-}
-
-fn covers_of(rows: [Matched], history: [Dated]) -> List<Cover> {
-  // Each day is priced at its own rates.
-  claim if succeeds {
-    result.size == rows.size and every at, cover in result {
-      cover.day == rows[at].day.day_number()
-        and rates.in_force(history, rows[at].day)?.rates == some(cover.rates)
-    }
-  }
-
-  // The calculation is given the work as it was matched.
-  claim if succeeds {
-    every at, cover in result {
-      cover.teacher_id == rows[at].teacher_id
-        and cover.school_id == rows[at].school_id
-        and cover.minutes == rows[at].minutes
-    }
-  }
-
-  claim if succeeds { settlement.has_one_rate_a_day(result) }
-
-  rows.map(each => each.cover(history))
-}
-
-fn Matched.cover(self, history: [Dated]) -> Cover {
-  dated = rates.in_force(history, @day)
-    else fail error.conflict("There's work to pay from before the first rates.", code: "no_rates")
-  Cover {
-    teacher_id: @teacher_id,
-    school_id: @school_id,
-    day: @day.day_number(),
-    minutes: @minutes,
-    rates: dated.rates,
-  }
-}
-
 data Paid is Row { day: Date, cents: Int }
 
 fn paid_so_far(office: PayOffice, edit tx: Tx, substitute_id: Int) -> Map<Int, Int> {
@@ -123,4 +74,18 @@ fn paid_so_far(office: PayOffice, edit tx: Tx, substitute_id: Int) -> Map<Int, I
     where substitute_id = {substitute_id} group by day
     """)
   Map.of(paid, each => (Int(each.day.day_number()), each.cents))
+}
+
+data ListedLine is Json, Row { payroll_id: Int, line: PayLine }
+data LineFilter is http.Query { substitute_id: Int? = none }
+
+fn list_pay_lines(
+  user: User,
+  days: DayFilter,
+  filter: LineFilter,
+  paging: Paging,
+) -> Page<ListedLine> {
+  var rows = days.narrow(access.visible_pay_lines(user))
+  if filter.substitute_id is some(id) { rows = rows.where("substitute_id = {id}") }
+  db.page<ListedLine>(rows, "substitute_id, day, payroll_id", paging.page())
 }

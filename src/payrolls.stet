@@ -9,8 +9,8 @@ import server/http { Created }
 import server/row
 import server/row_ids
 import server/verbs { Verbs }
-import ./access { PayOffice, User }
-import ./inputs { Day, DayFilter, Paging }
+import ./access { PayOffice }
+import ./inputs { Day, Paging }
 import ./names { NamedUncovered, NamedUnsupported, Names }
 import ./pay_lines { PayLine }
 import ./turns
@@ -30,7 +30,6 @@ pub fn add_routes(edit router: http.Router<Text>, long_changes: db.Database) {
   })
 
   router.read("GET /payrolls", list_payrolls)
-  router.read("GET /pay-lines", list_pay_lines)
 }
 
 data Payroll is Json, Row { id: Int, last_day: Date, closed_at: Moment, closed_by: Int }
@@ -226,18 +225,4 @@ fn show_payroll(office: PayOffice, edit tx: Tx, id: Int) -> Closed {
 
 fn list_payrolls(office: PayOffice, paging: Paging) -> Page<Payroll> {
   db.page<Payroll>(access.payrolls(office), "id", paging.page())
-}
-
-data ListedLine is Json, Row { payroll_id: Int, line: PayLine }
-data LineFilter is http.Query { substitute_id: Int? = none }
-
-fn list_pay_lines(
-  user: User,
-  days: DayFilter,
-  filter: LineFilter,
-  paging: Paging,
-) -> Page<ListedLine> {
-  var rows = days.narrow(access.visible_pay_lines(user))
-  if filter.substitute_id is some(id) { rows = rows.where("substitute_id = {id}") }
-  db.page<ListedLine>(rows, "substitute_id, day, payroll_id", paging.page())
 }

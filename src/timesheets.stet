@@ -8,9 +8,9 @@ import server/http { Created }
 import server/row
 import server/verbs { Verbs }
 import ./access { Substitute, User }
+import ./conflicts { Status }
 import ./holidays
 import ./inputs { Day, DayFilter, Paging, Periods }
-import ./conflicts { Status }
 import ./schedules
 import ./turns
 

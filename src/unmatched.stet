@@ -7,8 +7,8 @@ import server/db { Tx }
 import server/row_ids
 import ./access { PayOffice }
 import ./calendar { Calendar }
-import ./holidays
 import ./conflicts { Conflict, Entry, Status }
+import ./holidays
 import ./schedules { History }
 
 pub data Uncovered { teacher_id: Int, school_id: Int, day: Date, period: Int }

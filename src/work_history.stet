@@ -7,7 +7,7 @@ import server/verbs { Verbs }
 import ./access { User }
 import ./excuses
 import ./holidays
-import ./pay_lines
+import ./matching
 import ./rate_history
 import ./run_summaries { Run }
 
@@ -22,7 +22,7 @@ fn list_runs(user: User, edit tx: Tx, id: Int) -> Runs {
   work = access.visible_work(user, edit tx, id)
   today = time.date(Clock.now())
   history = rate_history.load(edit tx)
-  covers = pay_lines.load_covers(work, edit tx, history, today)
+  covers = matching.load_covers(work, edit tx, history, today)
   excused = excuses.load(work, edit tx, history)
   calendar = holidays.load_calendar(edit tx)
   Runs { runs: run_summaries.list(calendar, excused, covers, today.day_number()) }
