@@ -11,6 +11,7 @@ import server/http
 import ./absences
 import ./access { Role }
 import ./accounts
+import ./closing
 import ./conflicts
 import ./database
 import ./decisions
@@ -100,7 +101,8 @@ fn add_routes(edit router: http.Router<Text>, long_changes: db.Database) {
   decisions.add_routes(edit router)
   excuses.add_routes(edit router)
   rate_history.add_routes(edit router)
-  payrolls.add_routes(edit router, long_changes)
+  closing.add_routes(edit router, long_changes)
+  payrolls.add_routes(edit router)
   pay_lines.add_routes(edit router)
   work_history.add_routes(edit router)
   router.health("/healthz", () => true)

@@ -27,8 +27,8 @@ pub fn of_payroll(office: PayOffice, edit tx: Tx, payroll_id: Int) -> Names {
 
 data PayrollName is Row { payroll_id: Int, account_id: Int, name: Text }
 
-pub fn save(office: PayOffice, edit tx: Tx, payroll_id: Int, names: Names) {
-  rows = names.map((account_id, name) => PayrollName { payroll_id, account_id, name })
+pub fn save(office: PayOffice, edit tx: Tx, payroll_id: Int, ids: Set<Int>, names: Names) {
+  rows = ids.map(id => PayrollName { payroll_id, account_id: id, name: name_of(names, id) })
   _ = tx.insert_all(access.payroll_names(office), rows)
 }
 

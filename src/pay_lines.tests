@@ -1,7 +1,8 @@
 import keys
 import server/scenarios { Reply }
 import ./district {
-  add_ash, add_person, close_payroll, october, office, with_rates, work_in_october,
+  add_ash, add_oak, add_person, all_day, close_payroll, october, office, with_rates, work,
+  work_in_october,
 }
 
 with scenarios
@@ -36,6 +37,23 @@ test "a filter can't be given twice, and a limit can't be empty" {
     ] {
       refused = office().get("/pay-lines?{query}")
       expect refused.status() == 400 and refused.text_at("field") == field
+    }
+  })
+}
+
+test "only the pay office and the substitute see a pay line" {
+  with_rates(() => {
+    (oak, ann, bo) = (add_oak(), add_person("ann", :substitute), add_person("bo", :substitute))
+    _ = work(ann, oak, "2027-02-01", all_day)
+    id = close_payroll("2027-02-05").int_at("payroll.id")
+    for client in [ann.client, office()] {
+      expect client.get("/pay-lines").int_at("items.0.line.cents") == 100_00
+    }
+
+    for other in [bo, oak.teacher, oak.secretary] {
+      expect other.client.get("/pay-lines?substitute_id={ann.id}").int_at("items.size") == 0
+      expect other.client.get("/payrolls/{id}").status() == 403
+      expect other.client.get("/payrolls/preview?last_day=2027-02-12").status() == 403
     }
   })
 }

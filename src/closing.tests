@@ -1,3 +1,4 @@
+import json
 import keys
 import server/scenarios
 import server/test_db
@@ -5,6 +6,7 @@ import ./district {
   add_elm, add_oak, add_person, all_day, close_payroll, declare_holiday, lines_in, office,
   put_rates, read_again, total_paid, with_rates, with_server, work,
 }
+import ./payroll_report { Total }
 
 with scenarios
 with Keys, keys.KeyChecks = district.fake_keys()
@@ -100,23 +102,6 @@ test "a preview shows what the close will, and saves nothing" {
     ]
     expect office().get("/payrolls").int_at("items.size") == 1
     expect close_payroll("2027-02-05").json_at("report") == shown.body
-  })
-}
-
-test "only the pay office and the substitute see a pay line" {
-  with_rates(() => {
-    (oak, ann, bo) = (add_oak(), add_person("ann", :substitute), add_person("bo", :substitute))
-    _ = work(ann, oak, "2027-02-01", all_day)
-    id = close_payroll("2027-02-05").int_at("payroll.id")
-    for client in [ann.client, office()] {
-      expect client.get("/pay-lines").int_at("items.0.line.cents") == 100_00
-    }
-
-    for other in [bo, oak.teacher, oak.secretary] {
-      expect other.client.get("/pay-lines?substitute_id={ann.id}").int_at("items.size") == 0
-      expect other.client.get("/payrolls/{id}").status() == 403
-      expect other.client.get("/payrolls/preview?last_day=2027-02-12").status() == 403
-    }
   })
 }
 
