@@ -7,10 +7,10 @@ import server/db { Page, Tx }
 import server/http { Created }
 import server/verbs { Verbs }
 import ./access { Reporter, User }
+import ./held_periods
 import ./holidays
 import ./inputs { Day, DayFilter, Paging, Periods }
 import ./leaves
-import ./schedules
 import ./turns
 
 pub fn add_routes(edit router: http.Router<Text>) {
@@ -48,7 +48,7 @@ fn report(reporter: Reporter, edit tx: Tx, new: Report) -> Created<Reported> {
   }
 
   var absences = List<Absence>()
-  for at, bells in schedules.find_periods(edit tx, school_id, days, new.periods) {
+  for at, bells in held_periods.find_periods(edit tx, school_id, days, new.periods) {
     (day, periods) = (days[at], bells.map(bell => bell.period))
     absences.append(tx.execute_all<Absence>("""
       insert into {access.absences_to_report(reporter)} (teacher_id, school_id, day, period, reported_by)

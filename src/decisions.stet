@@ -6,8 +6,8 @@ import server/db { Tx }
 import server/http
 import ./access { Secretary }
 import ./conflicts { Entry, Status }
+import ./held_periods
 import ./holidays
-import ./schedules
 import ./turns
 
 pub fn add_routes(edit router: http.Router<Text>) {
@@ -29,7 +29,7 @@ fn confirm(secretary: Secretary, edit tx: Tx, chosen: Chosen) {
       fail error.conflict("Entry {id} is for a day with no school.", code: "no_school")
     }
 
-    if not schedules.has_period(edit tx, entry.school_id, entry.day, entry.period) {
+    if not held_periods.has_period(edit tx, entry.school_id, entry.day, entry.period) {
       fail error.conflict(
         "Entry {id} is for a period that its day's schedule leaves out.",
         code: "no_such_period",

@@ -4,9 +4,9 @@ import sql { Row }
 import time { Date }
 import server/db { Tx }
 import ./access { PayOffice, Reporter }
+import ./held_periods
 import ./holidays
 import ./inputs { Periods }
-import ./schedules
 import ./turns
 
 // A report that names no periods covers every number that a schedule could have.
@@ -44,13 +44,13 @@ pub fn grow(office: PayOffice, edit tx: Tx, school_id: Int?, first_day: Date, la
   if school_id is some(id) { rows = rows.where("school_id = {id}") }
 
   calendar = holidays.load_calendar(edit tx)
-  history = schedules.load_history(edit tx, school_id)
+  index = held_periods.load_index(edit tx, school_id)
   open = tx.all<SchoolDay>("select distinct school_id, day from {rows} order by school_id, day")
     .filter(each => calendar.is_school_day(each.school_id, each.day.day_number()))
 
   // One statement does all of a school's days that have the same periods.
   for (id, periods), alike in open.group_by(
-    each => (each.school_id, history.periods_on(each.school_id, each.day))
+    each => (each.school_id, index.periods_on(each.school_id, each.day))
   ) {
     tx.execute("""
       insert into {access.absences_to_grow(office)} (teacher_id, school_id, day, period, reported_by)

@@ -16,12 +16,14 @@ import ./conflicts
 import ./database
 import ./decisions
 import ./excuses
+import ./held_periods
 import ./holidays
 import ./leaves
 import ./pay_lines
 import ./payrolls
 import ./queries
 import ./rate_history
+import ./retiming
 import ./schedules
 import ./schools
 import ./timesheets
@@ -36,7 +38,7 @@ claim before decisions.decide(_, _, id, status) inside db.change {
     entry.id == id
       and access.confirmed_near(_, entry) returned others
       and access.is_excused(_, entry.substitute_id, entry.day) returned false
-      and schedules.has_period(_, entry.school_id, entry.day, entry.period) returned true
+      and held_periods.has_period(_, entry.school_id, entry.day, entry.period) returned true
       and any holidays.load_calendar(_) returned calendar {
         calendar.is_school_day(entry.school_id, entry.day.day_number())
       }
@@ -68,7 +70,7 @@ claim before leaves.forget(_, _, _, _) inside db.change { turns.share_leaves ret
 
 // Nor does a write go by a schedule, or decide an entry, without sharing one of the turns that its
 // school's schedule is set in.
-claim before schedules.find_periods(_, school_id, _, _) inside db.change {
+claim before held_periods.find_periods(_, school_id, _, _) inside db.change {
   turns.share_school(_, school_id) returned _ or turns.share_leaves returned _
 }
 
@@ -79,7 +81,7 @@ claim before decisions.decide(secretary, _, _, _) inside db.change {
 // A new route can't get around those by a statement of its own.
 claim never uses access.entries_to_decide except [decisions.confirm, decisions.decide]
 claim never uses access.own_entries except [timesheets.submit, timesheets.withdraw]
-claim never uses access.entries_to_retime except [schedules.retime_entries]
+claim never uses access.entries_to_retime except [retiming.retime_entries]
 claim never uses access.bells_for_office except [schedules.set_schedule]
 claim never uses access.absences_to_report except [absences.report, absences.withdraw]
 claim never uses access.absences_to_grow except [leaves.grow]

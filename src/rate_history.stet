@@ -30,6 +30,6 @@ fn remove_rates(office: PayOffice, edit tx: Tx, first_day: Day) {
   )
 }
 
-data History is Json { items: List<Dated> }
+data Listed is Json { items: List<Dated> }
 
-fn list_rates(_: User, edit tx: Tx) -> History { History { items: load(edit tx) } }
+fn list_rates(_: User, edit tx: Tx) -> Listed { Listed { items: load(edit tx) } }

@@ -9,9 +9,9 @@ import server/row
 import server/verbs { Verbs }
 import ./access { Substitute, User }
 import ./conflicts { Status }
+import ./held_periods
 import ./holidays
 import ./inputs { Day, DayFilter, Paging, Periods }
-import ./schedules
 import ./turns
 
 pub fn add_routes(edit router: http.Router<Text>) {
@@ -44,7 +44,7 @@ fn submit(substitute: Substitute, edit tx: Tx, new: Timesheet) -> Created<Submit
 
   turns.share_school(edit tx, school_id)
   var entries = List<Listed>()
-  for bell in schedules.find_periods(edit tx, school_id, [new.day], new.periods)[0] {
+  for bell in held_periods.find_periods(edit tx, school_id, [new.day], new.periods)[0] {
     entries.append(tx.execute_all<Listed>("""
       insert into {access.own_entries(substitute)}
         (substitute_id, teacher_id, school_id, day, period, starts, ends)

@@ -8,8 +8,8 @@ import server/row_ids
 import ./access { PayOffice }
 import ./calendar { Calendar }
 import ./conflicts { Conflict, Entry, Status }
+import ./held_periods { PeriodIndex }
 import ./holidays
-import ./schedules { History }
 
 pub data Uncovered { teacher_id: Int, school_id: Int, day: Date, period: Int }
 pub Uncovered is Json
@@ -18,7 +18,7 @@ pub Uncovered is Row
 // Returns the absent periods with no confirmed substitute that no payroll has listed yet.
 pub fn uncovered(office: PayOffice, edit tx: Tx, last_day: Date) -> List<Uncovered> {
   calendar = holidays.load_calendar(edit tx)
-  history = schedules.load_history(edit tx)
+  index = held_periods.load_index(edit tx)
   periods = tx.all<Uncovered>("""
     select teacher_id, school_id, day, period from {access.absences_for_office(office)}
     where day <= {last_day}
@@ -34,11 +34,18 @@ pub fn uncovered(office: PayOffice, edit tx: Tx, last_day: Date) -> List<Uncover
     """)
 
   // A snow day or an early release may have been declared after the absence was reported.
-  periods.filter(each => is_taught(calendar, history, each.school_id, each.day, each.period))
+  periods.filter(each => is_taught(calendar, index, each.school_id, each.day, each.period))
 }
 
-fn is_taught(calendar: Calendar, history: History, school_id: Int, day: Date, period: Int) -> Bool {
-  calendar.is_school_day(school_id, day.day_number()) and history.has_period(school_id, day, period)
+fn is_taught(
+  calendar: Calendar,
+  index: PeriodIndex,
+  school_id: Int,
+  day: Date,
+  period: Int,
+) -> Bool {
+  calendar.is_school_day(school_id, day.day_number())
+    and index.periods_on(school_id, day).has(period)
 }
 
 pub type Reason =
@@ -93,7 +100,7 @@ data Unpaid is Row { entry: Entry, rejections: Int, is_excused: Bool, is_reporte
 // becomes rejected.
 pub fn unsupported(office: PayOffice, edit tx: Tx, last_day: Date) -> List<Unsupported> {
   calendar = holidays.load_calendar(edit tx)
-  history = schedules.load_history(edit tx)
+  index = held_periods.load_index(edit tx)
   unpaid = tx.all<Unpaid>("""
     select entry.*, absence.id is not null as is_reported,
       exists (
@@ -126,7 +133,7 @@ pub fn unsupported(office: PayOffice, edit tx: Tx, last_day: Date) -> List<Unsup
         period: entry.period,
         reason: reason(
           entry.status,
-          is_taught(calendar, history, entry.school_id, entry.day, entry.period),
+          is_taught(calendar, index, entry.school_id, entry.day, entry.period),
           conflicts.conflict(entry, confirmed),
           each.is_excused,
           each.is_reported,
