@@ -61,7 +61,7 @@ fn report(reporter: Reporter, edit tx: Tx, new: Report) -> Created<Reported> {
   Created(Reported { absences })
 }
 
-fn list_absences(user: User, filter: DayFilter, paging: Paging) -> Page<Absence> {
+pub fn list_absences(user: User, filter: DayFilter, paging: Paging) -> Page<Absence> {
   db.page<Absence>(filter.narrow(access.visible_absences(user)), "day, id", paging.page())
 }
 

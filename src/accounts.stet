@@ -37,9 +37,9 @@ fn add_account(office: PayOffice, edit tx: Tx, new: NewAccount) -> Created<Accou
     """)))
 }
 
-data Filter is http.Query { role: Role? = none, school_id: Int? = none }
+pub data Filter is http.Query { role: Role? = none, school_id: Int? = none }
 
-fn list_accounts(user: User, filter: Filter, paging: Paging) -> Page<Account> {
+pub fn list_accounts(user: User, filter: Filter, paging: Paging) -> Page<Account> {
   var rows = access.visible_accounts(user)
   if filter.role is some(role) { rows = rows.where("role = {role}") }
   if filter.school_id is some(school_id) { rows = rows.where("school_id = {school_id}") }

@@ -49,9 +49,9 @@ fn Draft.new(office: PayOffice, edit tx: Tx, last_day: Date) -> Draft {
   Draft { closed_through, contents }
 }
 
-data Previewed is http.Query { last_day: Day }
+pub data Previewed is http.Query { last_day: Day }
 
-fn preview(office: PayOffice, edit tx: Tx, wanted: Previewed) -> Report {
+pub fn preview(office: PayOffice, edit tx: Tx, wanted: Previewed) -> Report {
   check_is_open(wanted.last_day, payrolls.last_closed_day(office, edit tx))
   Draft(office, edit tx, wanted.last_day).contents.report()
 }

@@ -64,9 +64,9 @@ fn insert(
     """))
 }
 
-data Filter is http.Query { substitute_id: Int? = none }
+pub data Filter is http.Query { substitute_id: Int? = none }
 
-fn list_excuses(user: User, filter: Filter, paging: Paging) -> Page<Excuse> {
+pub fn list_excuses(user: User, filter: Filter, paging: Paging) -> Page<Excuse> {
   var rows = access.visible_excuses(user)
   if filter.substitute_id is some(id) { rows = rows.where("substitute_id = {id}") }
   db.page<Excuse>(rows, "id", paging.page())

@@ -55,7 +55,7 @@ fn insert(office: PayOffice, edit tx: Tx, new: NewHoliday) -> Holiday {
     """))
 }
 
-fn list_holidays(_: User, paging: Paging) -> Page<Holiday> {
+pub fn list_holidays(_: User, paging: Paging) -> Page<Holiday> {
   db.page<Holiday>(access.holidays(), "first_day, id", paging.page())
 }
 

@@ -77,9 +77,9 @@ fn paid_so_far(office: PayOffice, edit tx: Tx, substitute_id: Int) -> Map<Int, I
 }
 
 data ListedLine is Json, Row { payroll_id: Int, line: PayLine }
-data LineFilter is http.Query { substitute_id: Int? = none }
+pub data LineFilter is http.Query { substitute_id: Int? = none }
 
-fn list_pay_lines(
+pub fn list_pay_lines(
   user: User,
   days: DayFilter,
   filter: LineFilter,

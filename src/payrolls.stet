@@ -89,6 +89,6 @@ fn show_payroll(office: PayOffice, edit tx: Tx, id: Int) -> Closed {
   Closed { payroll, report: Report(lines, uncovered, unsupported, people) }
 }
 
-fn list_payrolls(office: PayOffice, paging: Paging) -> Page<Payroll> {
+pub fn list_payrolls(office: PayOffice, paging: Paging) -> Page<Payroll> {
   db.page<Payroll>(access.payrolls(office), "id", paging.page())
 }

@@ -25,7 +25,7 @@ fn add_school(office: PayOffice, edit tx: Tx, new: NewSchool) -> Created<School>
   Created(added else fail error.conflict("A school has that name.", code: "name_taken"))
 }
 
-fn list_schools(_: User, paging: Paging) -> Page<School> {
+pub fn list_schools(_: User, paging: Paging) -> Page<School> {
   db.page<School>(access.schools(), "id", paging.page())
 }
 

@@ -71,9 +71,14 @@ fn check_quota(substitute: Substitute, edit tx: Tx) {
   }
 }
 
-data StatusFilter is http.Query { status: Status? = none }
+pub data StatusFilter is http.Query { status: Status? = none }
 
-fn list_entries(user: User, days: DayFilter, filter: StatusFilter, paging: Paging) -> Page<Listed> {
+pub fn list_entries(
+  user: User,
+  days: DayFilter,
+  filter: StatusFilter,
+  paging: Paging,
+) -> Page<Listed> {
   var rows = days.narrow(access.visible_entries(user))
   if filter.status is some(status) { rows = rows.where("status = {status}") }
   db.page<Listed>(rows, "day, id", paging.page())
