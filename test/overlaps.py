@@ -3,40 +3,11 @@
 
 A trigger has the change take seconds on a small district, as it does on a large one.
 """
-import collections, itertools, json, os, subprocess, time, urllib.error, urllib.request, uuid
+import itertools, os, subprocess
 from concurrent.futures import ThreadPoolExecutor, wait
 from datetime import date, timedelta
 
-OFFICE = "the admin token for this script"
-Person = collections.namedtuple("Person", "id token")
-
-
-def call(token, method, path, body=None, key=None):
-    request = urllib.request.Request(
-        os.environ["URL"] + path, json.dumps(body).encode() if body else None, method=method,
-        headers={"authorization": "Bearer " + token, "content-type": "application/json",
-                 **({"idempotency-key": key} if key else {})})
-    try:
-        reply = urllib.request.urlopen(request, timeout=120)
-    except urllib.error.HTTPError as refusal:
-        reply = refusal
-    return reply.status, json.loads(reply.read() or "null")
-
-
-def ok(token, method, path, body=None, keyed=False):
-    status, reply = call(token, method, path, body, str(uuid.uuid4()) if keyed else None)
-    assert status in (200, 201, 204), (method, path, body, status, reply)
-    return reply
-
-
-def sql(statements):
-    return subprocess.check_output(
-        ["psql", "-Atq", "-v", "ON_ERROR_STOP=1", "-c", statements, os.environ["DATABASE_URL"]], text=True).strip()
-
-
-def add_person(role, **rest):
-    id = ok(OFFICE, "POST", "/accounts", {"name": role, "role": role, **rest})["id"]
-    return Person(id, ok(OFFICE, "POST", f"/accounts/{id}/token")["token"])
+from service import OFFICE, PSQL, add_person, ok, serving, sql
 
 
 def schedule(periods, minutes=55):
@@ -154,8 +125,7 @@ def set_schedule_beside_writes(keyed):
 def wait_without_connections():
     """More reports wait for a long change than the server has connections, and hold up nothing else."""
     school = School("waiting")
-    psql = subprocess.Popen(["psql", "-Atq", os.environ["DATABASE_URL"]],
-                            stdin=subprocess.PIPE, stdout=subprocess.PIPE, text=True)
+    psql = subprocess.Popen(PSQL, stdin=subprocess.PIPE, stdout=subprocess.PIPE, text=True)
     print("begin; update turn set name = name where name = 'leaves' returning name;", file=psql.stdin, flush=True)
     assert psql.stdout.readline() == "leaves\n"
     with ThreadPoolExecutor(40) as pool:
@@ -170,7 +140,7 @@ def wait_without_connections():
     assert [len(each.result()["absences"]) for each in reports] == [2] * 40
 
 
-def run():
+with serving(os.environ["PROGRAM"]):
     ok(OFFICE, "PUT", "/rates/2000-01-03", {
         "daily_cents": 100_00, "long_term_daily_cents": 150_00, "full_day_minutes": 240, "long_term_days": 3})
 
@@ -182,23 +152,3 @@ def run():
         remove_holiday_beside_writes(keyed)
         set_schedule_beside_writes(keyed)
     wait_without_connections()
-
-
-def wait_until_up():
-    for _ in range(600):
-        try:
-            return urllib.request.urlopen(os.environ["URL"] + "/healthz")
-        except OSError:
-            time.sleep(0.1)
-    raise SystemExit("the server didn't start")
-
-
-with open("server.log", "w") as log:
-    server = subprocess.Popen(
-        [os.environ["PROGRAM"]], env={**os.environ, "ADMIN_TOKEN": OFFICE}, stderr=log)
-    try:
-        wait_until_up()
-        run()
-    finally:
-        server.terminate()
-        server.wait()
