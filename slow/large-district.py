@@ -1,61 +1,10 @@
 #!/usr/bin/env python3
-"""Times the closes of a large district, while its staff go on working.
+"""Times the closes of a large district, while its staff go on working. district.py says how to run it."""
+import collections, sys, threading, time
 
-It has 100 schools, 5,000 teachers and 1,000 substitutes, with three years of history. It needs psql
-and an empty database, so from the project's top, after a build:
-
-    DATA=$(mktemp -d) kit/bin/with-database slow/large-district.py tmp/main
-"""
-import collections, contextlib, json, os, subprocess, sys, threading, time, urllib.error, urllib.request
-
-OFFICE = "the admin token for this script"
-PORT = os.environ.get("PORT", "8099")
-
-# On each weekday, 250 substitutes are at work. They change teachers every two weeks, and a day in
-# twelve is missed, so some runs are long-term and some aren't. Half of the missed days are excused.
-HISTORY = """
-insert into school (name) select 'school ' || n from generate_series(1, 100) n;
-insert into bell select id, '2022-01-01', n, 420 + 60 * n, 475 + 60 * n from school, generate_series(1, 6) n;
-insert into account (name, role, school_id) select 'teacher', 'teacher', 1 + n % 100 from generate_series(2, 5001) n;
-insert into account (name, role) select 'substitute', 'substitute' from generate_series(1, 1000);
-insert into account (name, role, school_id) select 'secretary', 'secretary', n from generate_series(1, 100) n;
-insert into rates values ('2022-01-01', 12000, 18000, 240, 10);
-create temp table job as
-  select date '2022-01-03' + d as day, 2 + (d / 14 * 250 + n) % 5000 as teacher_id,
-    5002 + (d / 14 * 250 + n) % 1000 as substitute_id, period, d + n as mix
-  from generate_series(0, 1091) d, generate_series(0, 249) n, generate_series(1, 6) period
-  where d % 7 < 5;
-insert into absence (teacher_id, school_id, day, period, reported_by)
-  select teacher_id, 1 + teacher_id % 100, day, period, teacher_id from job;
-insert into leave_day (teacher_id, school_id, day, periods, reported_by)
-  select teacher_id, 1 + teacher_id % 100, day, array(select generate_series(0, 30)), teacher_id
-  from job where period = 1;
-insert into entry (substitute_id, teacher_id, school_id, day, period, starts, ends, status, decided_by)
-  select substitute_id, teacher_id, 1 + teacher_id % 100, day, period, 420 + 60 * period,
-    475 + 60 * period, case when day >= '2024-12-16' and mix % 2 = 0 then 'pending' else 'confirmed' end,
-    6002 + teacher_id % 100
-  from job where mix % 12 <> 1;
-insert into excuse (substitute_id, first_day, last_day)
-  select substitute_id, day, day from job where mix % 24 = 1 and period = 1;
-analyze account, absence, entry, excuse
-"""
-
-
-def call(token, method, path, body=None, key=None):
-    request = urllib.request.Request(
-        f"http://127.0.0.1:{PORT}{path}", json.dumps(body).encode() if body else None, method=method,
-        headers={"authorization": "Bearer " + token, "content-type": "application/json",
-                 **({"idempotency-key": key} if key else {})})
-    try:
-        reply = urllib.request.urlopen(request, timeout=700)
-    except urllib.error.HTTPError as refusal:
-        reply = refusal
-    return reply.status, json.loads(reply.read() or "null")
-
-
-def run_sql(statements):
-    subprocess.run(["psql", "-q1", "-v", "ON_ERROR_STOP=1", os.environ["DATABASE_URL"]],
-                   input=statements, text=True, check=True)
+import district
+from district import SUBSTITUTES, TEACHERS
+from service import OFFICE, add_person, call, new_token, ok, sql
 
 
 def timed(method, path, body=None):
@@ -69,12 +18,10 @@ def timed(method, path, body=None):
 
 
 def keep_working(n, stop, statuses):
-    token_of = lambda id: call(OFFICE, "POST", f"/accounts/{id}/token")[1]["token"]
-    account = {"name": "secretary", "role": "secretary", "school_id": 1 + n}
-    secretary = token_of(call(OFFICE, "POST", "/accounts", account)[1]["id"])
-    substitute = token_of(5002 + n)
-    timesheet = {"teacher_id": 100 + n, "day": "2025-01-06", "periods": [1, 2, 3]}
-    ids = [entry["id"] for entry in call(substitute, "POST", "/timesheets", timesheet)[1]["entries"]]
+    school_id = district.SCHOOLS[n]
+    secretary, substitute = add_person("secretary", school_id=school_id).token, new_token(SUBSTITUTES[n])
+    timesheet = {"teacher_id": district.teachers_at(school_id)[0], "day": "2025-01-06", "periods": [1, 2, 3]}
+    ids = [entry["id"] for entry in ok(substitute, "POST", "/timesheets", timesheet)["entries"]]
     while not stop.wait(0.05):
         for decision in ("confirm", "reject"):
             statuses[call(secretary, "POST", "/entries/" + decision, {"entry_ids": ids})[0]] += 1
@@ -82,7 +29,7 @@ def keep_working(n, stop, statuses):
 
 def keep_renaming(stop, statuses):
     """Each close has to finish, though the people in its report are renamed as it runs."""
-    for id in range(5002, 6002):
+    for id in SUBSTITUTES:
         statuses[call(OFFICE, "PUT", f"/accounts/{id}/name", {"name": f"substitute {id}"})[0]] += 1
         if stop.wait(0.1):
             return
@@ -90,12 +37,9 @@ def keep_renaming(stop, statuses):
 
 def grow_leaves():
     """Gives every leave of 2025 its periods, and then one school another period in every year."""
-    holiday = call(OFFICE, "POST", "/holidays", {"first_day": "2025-01-07", "last_day": "2026-01-07"})[1]
-    run_sql("""insert into leave_day select teacher_id, school_id, day + 1099, periods, reported_by
-               from leave_day where day between '2022-01-04' and '2023-01-04'""")
-    periods = [{"period": n, "starts": f"{7 + n:02}:00", "ends": f"{7 + n:02}:55"} for n in range(1, 8)]
-    for request in (("DELETE", f"/holidays/{holiday['id']}"),
-                    ("PUT", "/schools/1/schedules/2022-01-01", {"periods": periods})):
+    holiday_id = district.add_holiday_over_leaves("2025-01-07")
+    for request in (("DELETE", f"/holidays/{holiday_id}"),
+                    ("PUT", "/schools/1/schedules/2022-01-01", district.schedule_with_another_period(55))):
         began = time.time()
         assert call(OFFICE, *request)[0] == 204
         print(f"{request[0]} {request[1]}: {time.time() - began:.2f} s", flush=True)
@@ -103,7 +47,7 @@ def grow_leaves():
 
 def name_the_most_periods():
     """All that those leaves gained is uncovered, and everyone has a name of 200 characters."""
-    run_sql("update account set name = rpad(id::text, 200, 'x')")
+    sql("update account set name = rpad(id::text, 200, 'x')")
     closed = timed("POST", "/payrolls", {"last_day": "2026-01-31"})
     assert all(each["teacher_name"] == str(each["teacher_id"]).ljust(200, "x")
                for each in closed["report"]["uncovered"])
@@ -111,18 +55,21 @@ def name_the_most_periods():
 
 
 def show_the_most_runs():
-    """One substitute covers all 5,000 teachers, and then has a year's excuse and new rates each day."""
-    id = call(OFFICE, "POST", "/accounts", {"name": "substitute", "role": "substitute"})[1]["id"]
-    run_sql(f"""
+    """One substitute covers every teacher in 2000, for a minute at each school on each Monday. For over
+    20 years, they then have a year's excuse and new rates beginning each day."""
+    id = add_person("substitute").id
+    sql(f"""
         insert into rates select date '2000-01-03' + n, 12000, 18000, 240, 10, 1000 from generate_series(0, 7999) n;
         insert into absence (teacher_id, school_id, day, period, reported_by)
-          select id, school_id, date '2000-01-03' + id::int / 100 * 7, 1, id from account where role = 'teacher';
+          select id, school_id, date '2000-01-03' + id::int / {len(district.SCHOOLS)} * 7, 1, id
+          from account where role = 'teacher';
         insert into entry (substitute_id, teacher_id, school_id, day, period, starts, ends, status, decided_by)
-          select {id}, teacher_id, school_id, day, 1, school_id, school_id + 1, 'confirmed', 6001 + school_id
+          select {id}, teacher_id, school_id, day, 1, school_id, school_id + 1, 'confirmed',
+            {district.secretary_of('school_id')}
           from absence where day < '2001-01-01';
         insert into excuse (substitute_id, first_day, last_day)
           select {id}, date '2001-01-01' + n, date '2002-01-01' + n from generate_series(0, 9499) n""")
-    assert len(timed("GET", f"/accounts/{id}/runs")["runs"]) == 5000
+    assert len(timed("GET", f"/accounts/{id}/runs")["runs"]) == len(TEACHERS)
     timed("GET", "/payrolls/preview?last_day=2025-01-16")
 
 
@@ -130,15 +77,16 @@ def print_peak_memory(server):
     print(*(line.strip() for line in open(f"/proc/{server.pid}/status") if line.startswith("VmHWM")))
 
 
-def run(server):
-    run_sql(HISTORY)
+def close_and_read():
     first = timed("POST", "/payrolls", {"last_day": "2024-12-13"})
     assert timed("GET", f"/payrolls/{first['payroll']['id']}") == first
     timed("GET", "/payrolls/preview?last_day=2024-12-31")
     for path in ("/entries?status=pending", "/absences", "/pay-lines?first_day=2024-12-01",
-                 "/excuses", "/accounts/5002/runs"):
+                 "/excuses", f"/accounts/{SUBSTITUTES[0]}/runs"):
         timed("GET", path)
 
+
+def close_while_staff_work():
     stop, statuses, renames = threading.Event(), collections.Counter(), collections.Counter()
     staff = [threading.Thread(target=keep_working, args=(n, stop, statuses)) for n in range(4)]
     staff.append(threading.Thread(target=keep_renaming, args=(stop, renames)))
@@ -154,31 +102,13 @@ def run(server):
             each.join()
     print("the secretaries' replies meanwhile:", dict(statuses), "and the renames':", dict(renames))
     assert set(statuses) == {204} and set(renames) == {200}
+
+
+with district.serving(sys.argv[1]) as server:
+    close_and_read()
+    close_while_staff_work()
     show_the_most_runs()
     grow_leaves()
     print_peak_memory(server)
     name_the_most_periods()
     print_peak_memory(server)
-
-
-@contextlib.contextmanager
-def serving(program):
-    with open(os.path.join(os.environ.get("DATA", "."), "server.log"), "w") as log:
-        server = subprocess.Popen(
-            [program], env={**os.environ, "ADMIN_TOKEN": OFFICE, "PORT": PORT}, stderr=log)
-        try:
-            for _ in range(100):
-                try:
-                    call(OFFICE, "GET", "/schools")
-                    break
-                except OSError:
-                    time.sleep(0.1)
-            yield server
-        finally:
-            server.terminate()
-            server.wait()
-
-
-if __name__ == "__main__":
-    with serving(sys.argv[1]) as server:
-        run(server)

@@ -1,28 +1,19 @@
 #!/usr/bin/env python3
 """Makes the large district's longest changes while someone goes on writing. All have to succeed.
 
-Run it as large-district.py says:
-
-    DATA=$(mktemp -d) kit/bin/with-database slow/long-changes.py tmp/main
+district.py says how to run it.
 """
-import importlib, os, subprocess, sys, time, uuid
+import sys, time, uuid
 from concurrent.futures import ThreadPoolExecutor, wait
 
-sys.dont_write_bytecode = True
-district = importlib.import_module("large-district")
-OFFICE, call, run_sql = district.OFFICE, district.call, district.run_sql
+import district
+from district import PERIODS_A_DAY
+from service import OFFICE, call, new_token, sql
 
 
 def select(query):
     """Returns the rows of a query whose columns are numbers."""
-    text = subprocess.check_output(["psql", "-At", "-F", " ", "-c", query, os.environ["DATABASE_URL"]], text=True)
-    return [[int(value) for value in line.split()] for line in text.splitlines()]
-
-
-def new_token(id):
-    status, reply = call(OFFICE, "POST", f"/accounts/{id}/token")
-    assert status == 201, (status, reply)
-    return reply["token"]
+    return [[int(value) for value in line.split("|")] for line in sql(query).splitlines()]
 
 
 def close(last_day, key=None):
@@ -66,19 +57,21 @@ def close_beside_token_changes():
 
 def keyed_close_beside_keyed_confirmations():
     assert close("2024-12-16")[0] == 201
-    pending = select("""select id, 6001 + school_id from entry where status = 'pending' and school_id = (
-                          select mode() within group (order by school_id) from entry where status = 'pending')
-                        order by id""")
+    pending = select(f"""select id, {district.secretary_of('school_id')} from entry
+                         where status = 'pending' and school_id = (
+                           select mode() within group (order by school_id) from entry where status = 'pending')
+                         order by id""")
     secretary = new_token(pending[0][1])
 
     def confirm(n):
         chosen = {"entry_ids": [pending[n % len(pending)][0]]}
         return call(secretary, "POST", "/entries/confirm", chosen, str(uuid.uuid4()))[0]
 
-    assert {confirm(n) for n in range(54)} == {204}
+    few_keys = 54  # Just enough new rows that Postgres analyzes their table.
+    assert {confirm(n) for n in range(few_keys)} == {204}
     time.sleep(70)  # Once Postgres has counted the keys, it reads all of them to find one.
     keyed_close = lambda: close("2024-12-17", "the close's own key")
-    closed, statuses = beside("a close with a key", keyed_close, 201, lambda n: confirm(54 + n), every=2)
+    closed, statuses = beside("a close with a key", keyed_close, 201, lambda n: confirm(few_keys + n), every=2)
     assert set(statuses) == {204}
     status, again = keyed_close()
     assert again == closed or (status, again["code"]) == (409, "already_done")  # if it's over 1 MiB
@@ -86,31 +79,29 @@ def keyed_close_beside_keyed_confirmations():
 
 
 def remove_holiday_beside_reports():
-    holiday = call(OFFICE, "POST", "/holidays", {"first_day": "2026-01-06", "last_day": "2027-01-06"})[1]
-    run_sql("""insert into leave_day select teacher_id, school_id, day + 1463, periods, reported_by
-               from leave_day where day between '2022-01-04' and '2023-01-04'""")
-    teachers = [new_token(id) for id in range(2, 202)]
+    holiday_id = district.add_holiday_over_leaves("2026-01-06")
+    teachers = [new_token(id) for id in district.TEACHERS[:200]]
     report = lambda n: call(teachers[n], "POST", "/absences", {"first_day": "2027-01-11"})[0]
-    remove = lambda: call(OFFICE, "DELETE", f"/holidays/{holiday['id']}")
+    remove = lambda: call(OFFICE, "DELETE", f"/holidays/{holiday_id}")
     _, statuses = beside("a holiday's removal", remove, 204, report, every=3)
     assert set(statuses) == {201}
+    days_away = district.AWAY_EACH_DAY * district.WEEKDAYS_OF_HOLIDAY + len(statuses)
     assert select("""select count(*), count(distinct (teacher_id, day, period)) from absence
-                     where day >= '2026-01-06'""") == [[6 * (250 * 262 + len(statuses))] * 2]
+                     where day >= '2026-01-06'""") == [[PERIODS_A_DAY * days_away] * 2]
 
 
 def backdate_schedule_beside_reports():
-    periods = [{"period": n, "starts": f"{7 + n:02}:00", "ends": f"{7 + n:02}:50"} for n in range(1, 8)]
-    backdate = lambda: call(OFFICE, "PUT", "/schools/1/schedules/2022-01-01", {"periods": periods})
-    teachers = [new_token(id) for id in range(100, 5001, 100)]
-    report = lambda n: call(teachers[n % 50], "POST", "/absences", {"first_day": "2027-01-12"})[0]
+    schedule = district.schedule_with_another_period(50)
+    backdate = lambda: call(OFFICE, "PUT", "/schools/1/schedules/2022-01-01", schedule)
+    teachers = [new_token(id) for id in district.teachers_at(1)]
+    report = lambda n: call(teachers[n % len(teachers)], "POST", "/absences", {"first_day": "2027-01-12"})[0]
     _, statuses = beside("a backdated schedule", backdate, 204, report, every=1)
     assert set(statuses) == {201}
     [[days]] = select("select count(distinct (teacher_id, day)) from leave_day where school_id = 1")
-    assert select("select count(*) from absence where school_id = 1") == [[7 * days]]
+    assert select("select count(*) from absence where school_id = 1") == [[(PERIODS_A_DAY + 1) * days]]
 
 
 with district.serving(sys.argv[1]):
-    run_sql(district.HISTORY)
     close_beside_token_changes()
     keyed_close_beside_keyed_confirmations()
     remove_holiday_beside_reports()
