@@ -103,10 +103,17 @@ def grow_the_longest_leave(school):
 def list_that_leave_with_the_longest_name(school):
     longest = "\U00020bb7" * 200
     assert ok(OFFICE, "PUT", f"/accounts/{school.teacher.id}/name", {"name": longest})["name"] == longest
-    closed = close("2025-02-28")
+    keyed_close = lambda: call(OFFICE, "POST", "/payrolls", {"last_day": "2025-02-28"}, "the close's key")
+    status, closed = keyed_close()
+    assert status == 201, closed
     names = [each["teacher_name"] for each in closed["report"]["uncovered"]]
     assert names == [longest] * WEEKDAYS * len(PERIODS)
     assert read_again(closed) == closed
+
+    # That reply is too large to keep for a repeat, so its payroll has to be found in the list.
+    status, again = keyed_close()
+    assert (status, again["code"]) == (409, "already_done")
+    assert ok(OFFICE, "GET", "/payrolls")["items"][-1] == closed["payroll"]
 
 
 def on(days):
