@@ -1,20 +1,31 @@
 # Substitute Teacher Pay
 
-An HTTP service on Postgres for one school district. Teachers report absences by period, substitutes
-claim the periods they covered, and secretaries confirm them. Each payroll close prices every day
-afresh and pays the difference from earlier payrolls, so a late timesheet brings its back pay by
-itself, and so does excusing a missed day. NOTES.md has the pay rules.
+This is an HTTP service that works out what a school district owes its substitute teachers. It keeps
+its data in Postgres.
+
+Teachers report absences by class period, substitutes claim the periods that they covered, and school
+secretaries confirm those claims. The pay office then closes a payroll, which pays for half and full
+days and lists the periods that don't match. An unbroken run of days for one teacher earns a higher,
+long-term rate once it's long enough. Each close prices every day afresh and pays the difference from
+earlier payrolls, so a late timesheet or an excused day brings its back pay by itself.
+
+NOTES.md has the rules in full. If you already run an older build, read [Upgrading](#upgrading) first.
 
 ## Running it
 
-It needs Postgres 14 or later. `stet build` writes the program to tmp/main. This runs it at
-127.0.0.1:8080 (or HOST and PORT), on the database in DATABASE_URL or else on a development one:
+You need Stet, and Postgres 14 or later. `stet build` writes the program to tmp/main, which takes a few
+minutes the first time. The program reads these settings from its environment:
+- ADMIN_TOKEN is a secret of at least 16 bytes, which signs in as the pay office's first account.
+- DATABASE_URL names the database. If it isn't set, kit/bin/with-database starts one for development.
+- HOST and PORT say where it listens, which is 127.0.0.1:8080 if they aren't set.
+
+This example pays a run of three days whose second timesheet is late. After the build, paste it into
+bash at the top of the project, with DATABASE_URL, HOST and PORT unset. It starts the server on a new,
+empty database, waits for it, and stops it at the end. The server's log goes to server.log.
 
     export ADMIN_TOKEN=$(openssl rand -hex 16)
-    kit/bin/with-database tmp/main &
-
-ADMIN_TOKEN signs in as the pay office's first account. On an empty database, this sets up a school,
-and pays a run of three days whose second timesheet is late:
+    DATA=$(mktemp -d) kit/bin/with-database tmp/main 2> server.log &
+    curl -fs -o /dev/null --retry 60 --retry-delay 1 --retry-connrefused 127.0.0.1:8080/healthz
 
     call() { curl -s -X "$2" "127.0.0.1:8080$3" -H "Authorization: Bearer $1" ${4:+--json} ${4:+"$4"}; echo; }
     token() { call $ADMIN_TOKEN POST /accounts/$1/token | cut -d'"' -f4; }
@@ -38,26 +49,11 @@ and pays a run of three days whose second timesheet is late:
     call $ANN POST /timesheets '{"teacher_id": 2, "day": "2026-10-06", "periods": [1, 2]}'
     call $SUE POST /entries/confirm '{"entry_ids": [5, 6]}'
     call $ADMIN_TOKEN POST /payrolls '{"last_day": "2026-10-23"}'   # back pay of $50, $150 and $50
-
-### Upgrading
-
-Absences that were stored before the `create_leave_day` migration stay as they are. They don't gain a
-day or a period that's added inside their leave, unless they're reported again. Stop any older build
-before that migration, since a period that it withdrew could come back. It won't start afterward.
-
-An entry from before rejections were counted doesn't say whether it was confirmed between two of
-them. If it may have been paid since a payroll listed it as rejected, the next close lists it again.
-
-A build from before excuses would confirm an excused date, and take back the pay that an excuse
-brought. So stop it before you add one. It won't start after the `create_excuse` migration.
-
-Payrolls that were closed before reports had names gain them in the `name_older_payrolls` migration,
-and keep those. A build from before then can't close a payroll once it has run, and won't start again.
-
-Stop any older build before the `add_leaves_turn` migration. It wouldn't wait for a holiday's removal or
-a schedule, so a leave could miss a period, or an entry its new times. It won't start afterward.
+    kill $!
 
 ## Routes
+
+Each request has its caller's token in an `Authorization: Bearer` header. Bodies and replies are JSON.
 
 | Route | Who | What |
 |-|-|-|
@@ -83,10 +79,14 @@ a schedule, so a leave could miss a period, or an entry its new times. It won't 
 | `GET /pay-lines?substitute_id=` | substitute, pay office | Your own lines, or everyone's |
 
 Lists, apart from the rates and runs, take `limit` and `after` (the last page's `next`). Absences,
-entries and pay lines also take `first_day` and `last_day`. A write may have an `idempotency-key` header.
-A query or a body with a name that its route doesn't take gets a 400, `unknown_name`, whose `field` is
-that name. Only `/healthz` ignores its query. A filter with an empty value, such as `?substitute_id=`,
-means no filter.
+entries and pay lines also take `first_day` and `last_day`. A filter with an empty value, such as
+`?substitute_id=`, means no filter. A query or a body with a name that its route doesn't take gets a
+400, `unknown_name`, whose `field` is that name. Only `/healthz` ignores its query.
+
+A write may have an `idempotency-key` header, so that repeating it within a day gets the first reply and
+changes nothing. A request for a token is the exception, since each one makes a new token. A reply of
+over 1 MiB isn't kept, so repeating a close that large gets a 409, `already_done`. That payroll is
+closed. To get it, find its `last_day` in `GET /payrolls`, and pass its `id` to `GET /payrolls/:id`.
 
 A report has `totals` by substitute, `pay_lines` for its own days, `back_pay` for earlier ones, and the
 `uncovered` and `unsupported` periods. An unsupported period's `reason` is `unconfirmed`,
@@ -103,13 +103,13 @@ Runs come in order of `first_day` and then `teacher_id`. Each has:
 - `broken_on`, the first school day after `last_day` that's unexcused or over the limit. It's null
   unless that day is before today, in UTC.
 
-## How sure it is
+## What is proved, and what is only tested
 
-No proof can see what a SQL statement does. So these rules are proved of the data that the code is
-given, and loading and saving that data is only tested. "Work" means periods that were reported,
-claimed and confirmed.
+No proof can see what a SQL statement does. So the proofs are about the data that the code is given,
+and loading and saving that data is only tested. "Work" here means periods that were reported, claimed
+and confirmed.
 
-**Proved of the calculation:**
+### Proved of the calculation
 - The check before a confirmation finds a conflict exactly when the period already has a substitute,
   or this one is confirmed for any of the same minutes.
 - School days are exactly the weekdays that aren't a holiday of that school or of the district.
@@ -120,35 +120,33 @@ claimed and confirmed.
 - Adding an excuse never lowers what any date earns.
 - A substitute's list of runs covers every day that they worked. A run is shown as long-term exactly if
   a close of the same work would give it the higher rate.
-- Each day is priced at the rates in force on that day.
 - A close's lines, added to what was paid before, come to exactly what each date earns at all schools
-  together. That holds for half days, full days, and days that are only partly long-term.
-- So a date with work ends up paid at least half an ordinary day and at most one long-term day, and
-  a date with none is paid nothing. A date never earns less for more minutes, or more long-term ones.
-- A report has each line once, in `pay_lines` or `back_pay`. They add up to `total_cents`, and so do
-  its `totals`.
-- Each name in a report is the one that was loaded for the id beside it.
-- A report's amounts come from its lines alone, whatever people are called.
+  together, at that date's rates. That includes half days, and days that are only partly long-term.
+- A date with work is paid at least half an ordinary day and at most one long-term day, and a date with
+  none is paid nothing. More minutes, or more long-term ones, never earn less.
+- A report has each line once, in `pay_lines` or `back_pay`. The lines add up to `total_cents`, and so
+  do the `totals`, whatever people are called. Each name is the one that was loaded for the id beside it.
 
-**Proved of every route.** It makes these checks first, in the same transaction:
-- Before confirming an entry, it finds that it's a school day, that the day's schedule has the period,
-  that the substitute isn't excused, and that no confirmed entry conflicts.
-- Before withdrawing an absence, or adding a holiday or an excuse, it looks for confirmed work and
+### Proved of every route
+These steps always come first, in the same transaction:
+- Before an entry is confirmed, the code finds that it's a school day, that the day's schedule has the
+  period, that the substitute isn't excused, and that no confirmed entry conflicts.
+- Before an absence is withdrawn, or a holiday or an excuse is added, it looks for confirmed work and
   finds none.
-- Before withdrawing an absence, it also calls the code that takes that date out of the teacher's leaves.
-- Before changing a teacher's leaves or deciding an entry, and before finding the periods for a report
-  or a timesheet, it calls the code that checks that no change to the calendar is in its way. That those
-  changes take the same locks, and that the locks keep them apart, is only tested.
+- Before an absence is withdrawn, it calls the step that takes that date out of the teacher's leaves.
+- Before it changes a teacher's leaves, decides an entry, or finds the periods for a report or a
+  timesheet, it calls the step that takes a lock against changes to the calendar. That those changes
+  take the same locks, and that the locks keep them apart, is only tested.
 
-Those proofs cover the one function that makes each change, so a statement elsewhere could skip the
-checks. main.stet limits which code may use access.stet's present ways to write entries, absences,
-leaves, holidays, excuses and schedules. That neither that code nor access.stet itself goes around the
-checks is only tested.
+These proofs cover the one function that makes each change, so a statement elsewhere could skip the
+steps. src/main.stet limits which code may use the present ways to write those rows. That neither that
+code nor src/access.stet goes around the steps is only tested.
 
-**Checked by the compiler:** outside access.stet, a statement can only change an account with the pay
-office as its caller. That nothing in access.stet changes one is only tested, as is signing in.
+The compiler checks that, outside src/access.stet, only the pay office's requests can change an account.
+That nothing in that file changes one is only tested, and so is signing in.
 
-**Checked at run time by the database,** and tested by statements that go around the routes:
+### Checked as it runs
+The database enforces these rules, and they're tested by statements that go around the routes:
 - A period has one confirmed substitute, and nobody is confirmed for two places at once.
 - A confirmed entry is on a weekday, and each decision names a secretary of the entry's school.
 - An absence, a holiday or an excuse can't be moved.
@@ -157,37 +155,43 @@ office as its caller. That nothing in access.stet changes one is only tested, as
   were closed already are back pay. Each line's `paid_before_cents` is what earlier payrolls paid
   that substitute for that date, and its `cents` make that up to `earned_cents`.
 
-The database doesn't stop another program from deleting a confirmed entry's absence, or from putting
-a holiday and confirmed work on one day. Rules for those made concurrent writes take 25% to 90% longer.
-Nor does it stop one from excusing a confirmed date or confirming an excused one, or check that an
-entry's period and times are those of its day's schedule.
-The order of the rows that runs are found in is checked on every close and every list of runs.
+The database doesn't stop another program from deleting a confirmed entry's absence, or from putting a
+holiday on a day of confirmed work or the reverse, since those rules slowed concurrent writes by 25% to
+90%. Nor does it keep excuses and confirmed work apart, or check an entry's period and times against
+its schedule.
 
-**Only tested:**
-- All of the SQL, which includes matching entries to absences, adding up a teacher's periods, and
-  keeping entries' times in step with schedules. So are copying holidays, excuses and earlier pay into
-  the calculation and lines out of it, the minutes and half days that a line shows, each substitute's
-  own total, the uncovered and unsupported lists, the order, counts and exact dates of listed runs, and
-  that a valid request is accepted.
-  Generated histories, with withdrawals and with corrected rates, schedules, holidays, excuses and names,
-  are compared with a plain model on every request and every field of every report and run.
-- That the right names are loaded and saved with a payroll, and that a rename changes only that
-  account's name, and so none of the rows that pay is worked out from.
-- That pay is never taken back for a rejection without the entry being listed, for every mix of
+The proofs about runs need the work in order, and that's checked on every close and every list of runs.
+
+### Only tested
+Generated histories are compared with a plain model, on every request and every field of every report
+and run. They include withdrawals, and corrections to rates, schedules, holidays, excuses and names.
+That's the main test of these parts, which aren't proved:
+- All of the SQL is only tested. It matches entries to absences, adds up a teacher's periods, and keeps
+  entries' times in step with schedules.
+- So is copying holidays, excuses and earlier pay into the calculation, and copying lines out of it.
+- So are the minutes and half days that a line shows, each substitute's own total, the uncovered and
+  unsupported lists, and the order, counts and exact dates of listed runs.
+- So is accepting every valid request.
+
+Other tests cover the rest:
+- The right names are loaded and saved with a payroll, and a rename changes only that account's name.
+- Pay is never taken back for a rejection unless the entry is listed. That's tried for every mix of
   confirming and rejecting it before three closes.
-- That a leave has every period that's held on its dates, and that a withdrawn one doesn't come back,
-  over generated changes to holidays and schedules.
-- Races: a confirmation with another, a close, a holiday, an excuse, a schedule or a withdrawal; a
-  schedule with a timesheet, a report or a withdrawal; a holiday's removal with another, a schedule, a
-  report or a withdrawal; and a close with another, its own repeat, a rejection or a rename. Another
-  test crashes the server during a close.
-- That a close, a holiday's removal and a schedule each succeed at their first try, as do the reports,
-  timesheets, decisions and token changes beside them, with idempotency keys and without.
-  test/overlaps.py slows them down in a small district, and slow/long-changes.py uses the large one.
-- That each route reads or refuses every name in its query.
-- Who may see and do what, on every route. No reply to a teacher, a secretary or another substitute
-  changes with a substitute's pay lines. But the rates are public, so whoever may see someone's
-  entries can work out roughly what they earn.
+- A leave has every period that's held on its dates, and a withdrawn one doesn't come back, over
+  generated changes to holidays and schedules.
+- Requests that depend on each other keep the rules when they're sent at once. src/races.tests has the
+  pairs that are tried, and another test crashes the server during a close.
+- A close, a holiday's removal and a schedule each succeed at the first try, and so do the writes beside
+  them, with idempotency keys and without. test/overlaps.py and slow/long-changes.py try that.
+- Each route reads or refuses every name in its query.
+- Each route lets people see and do only what they may. No reply to a teacher, a secretary or another
+  substitute changes with a substitute's pay lines. But the rates are public, so whoever may see
+  someone's entries can work out roughly what they earn.
+
+`stet prove --thorough` runs the proofs, and `stet test --thorough --scripts` runs the tests. The two
+scripts in slow/ are run by hand, as slow/district.py explains.
+
+## Time and memory
 
 A close reads the district's whole history. With 5,000 teachers and three years of it (1.2 million
 absent periods), one takes 10 to 35 seconds and about 100 MB. slow/large-district.py measures that.
@@ -195,3 +199,19 @@ With ten years, it takes 30 seconds or more. Removing a year's holiday from 250 
 adds 390,000 absent periods, takes 7 to 17 seconds. Listing a substitute's runs takes about 10 ms, and
 0.3 seconds for 5,000 of them with 9,500 excuses. A report of 400,000 periods takes about 300 MB if
 each has a name of 200 ASCII characters, and 1.1 GB if those take four bytes each.
+
+NOTES.md says which requests wait while a close, a holiday's removal or a schedule is being saved.
+
+## Upgrading
+
+Stop every copy of the older build before you start the new one, because an older build doesn't keep
+the newer rules. The new one updates the database as it starts. An older build may refuse to start on
+it afterward, so take a backup first if you might go back.
+
+Your data is kept. What was saved before a feature existed acts like this:
+- An absence from before leaves could grow doesn't gain a day or a period that's added inside its leave,
+  unless it's reported again.
+- A rejected entry from before rejections were counted is listed once more by the next close, if it may
+  have been paid since a payroll listed it.
+- Rates from before there were excuses have a `max_excused_days` of 5.
+- A payroll from before reports had names shows the names that people had then, and keeps them.
