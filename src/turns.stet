@@ -68,7 +68,7 @@ fn take_turn<T: sql.Named>(edit tx: Tx, turn: sql.Writable<T, sql.Everyone>) {
 // is added by one of these. They don't call a caller's `enter`, which none of ours has.
 
 // A method and a path, as in "POST /payrolls". W may call it, and A's fields are its inputs.
-pub type Route<W: Caller<Text>, A> { pub readonly planned: read http.Planned<http.Writes, W.By> }
+pub type Route<W: Caller<Text>, A> { planned: read http.Planned<http.Writes, W.By> }
 
 pub Route<W: Caller<Text>, A: record of Input> is FromLiteral<()> {
   fn plan(pieces: [Str], _known: [type_parts.Nothing?]) -> http.Planned<http.Writes, W.By>
